@@ -1,0 +1,145 @@
+// The algae inside one coral, and what heat does to them. Nothing here knows of any other colony.
+
+// How many algae a coral's tissue has room for.
+pub const capacity = 10_000
+
+pub type Share = Int where 0 <= it <= capacity
+pub type Percent = Int where 0 <= it <= 100
+
+// How far a week's water is above what corals are used to, in tenths of a degree.
+pub type Warmth = Int where 0 <= it <= 50
+
+// The warmth that has built up over recent weeks, in tenths of a degree-week.
+pub type Heat = Int where 0 <= it <= 400
+
+// `food` is how well a kind nourishes its host, `vigor` is how much it multiplies in a week given
+// room, and `tolerance` is the most heat that it bears.
+pub table Kind | food: Percent | vigor: Percent | tolerance: Heat {
+  gold         | 100           | 28             | 40
+  olive        | 72            | 21             | 80
+  rust         | 48            | 16             | 130
+}
+
+// Of any two kinds, the one that feeds its host better multiplies faster and bears less heat.
+claim every rich: Kind, lean: Kind {
+  if rich.food > lean.food { rich.vigor > lean.vigor and rich.tolerance < lean.tolerance }
+}
+
+// The percent of every kind that dies in any week. This is the room that lets gold win a colony
+// back over a few cool years.
+const weekly_turnover = 2
+
+// How many of each kind drift in from the sea in a week, so that none is gone for good.
+const weekly_drift = 2
+
+const worst_weekly_loss = 60
+
+pub data Mix { gold: Share, olive: Share, rust: Share } where gold + olive + rust <= capacity
+
+pub type Condition = healthy | pale | bleached
+
+pub fn Mix.share(self, kind: Kind) -> Share {
+  match kind {
+    :gold => @gold
+    :olive => @olive
+    :rust => @rust
+  }
+}
+
+pub fn Mix.total(self) -> Share { @gold + @olive + @rust }
+
+// The kind that gives the coral its color. A tie goes to the more sensitive one.
+pub fn Mix.dominant(self) -> Kind {
+  claim every kind: Kind { @share(kind) <= @share(result) }
+
+  if @gold >= max(@olive, @rust) { :gold } else if @olive >= @rust { :olive } else { :rust }
+}
+
+pub fn Mix.condition(self) -> Condition {
+  match @total() * 100 / capacity {
+    0..=34 => :bleached
+    35..=69 => :pale
+    else => :healthy
+  }
+}
+
+// How well this mix feeds its host, where tissue that's full of gold gives 100.
+pub fn Mix.food(self) -> Percent {
+  (@gold * Kind.gold.food + @olive * Kind.olive.food + @rust * Kind.rust.food) / capacity
+}
+
+// The percent of a kind that's lost in a week at this heat.
+fn Kind.loss(self, heat: Heat) -> Percent {
+  min(weekly_turnover + max(heat - @tolerance, 0), worst_weekly_loss)
+}
+
+// At no heat does a richer kind fare better than a leaner one, and more heat never helps any kind.
+claim every rich: Kind, lean: Kind, heat: Heat {
+  if rich.food > lean.food { rich.loss(heat) >= lean.loss(heat) }
+}
+
+claim every kind: Kind, less: Heat, more: Heat {
+  if less <= more { kind.loss(less) <= kind.loss(more) }
+}
+
+fn Mix.survivors(self, kind: Kind, heat: Heat) -> Share {
+  claim result <= @share(kind)
+
+  @share(kind) * (100 - kind.loss(heat)) / 100
+}
+
+fn Mix.thinned(self, heat: Heat) -> Mix {
+  Mix {
+    gold: @survivors(:gold, heat),
+    olive: @survivors(:olive, heat),
+    rust: @survivors(:rust, heat),
+  }
+}
+
+// How many of a kind are added in a week. Each takes at most a third of the room, so all three fit.
+fn Mix.offspring(self, kind: Kind, heat: Heat) -> Share {
+  claim 3 * result <= capacity - @total()
+  claim if heat > kind.tolerance { result == 0 }
+
+  if heat > kind.tolerance { return 0 }
+  room = capacity - @total()
+  min(@share(kind) * kind.vigor * room / (100 * capacity) + weekly_drift, room / 3)
+}
+
+fn Mix.regrown(self, heat: Heat) -> Mix {
+  Mix {
+    gold: @gold + @offspring(:gold, heat),
+    olive: @olive + @offspring(:olive, heat),
+    rust: @rust + @offspring(:rust, heat),
+  }
+}
+
+// All that decides whether a coral bleaches: its own algae, and the heat that it has been through.
+pub data Tissue { mix: Mix, heat: Heat = 0 }
+
+fn Tissue.after_week(self, warmth: Warmth) -> Tissue {
+  heat = @heat * 7 / 8 + warmth
+  Tissue { mix: @mix.thinned(heat).regrown(heat), heat }
+}
+
+pub const weeks_in_year = 52
+
+// The water around a coral in each week of a year.
+pub type Water = [Warmth; weeks_in_year]
+
+// How a coral's algae came through a year. `food` is the weekly average.
+pub data Outcome { tissue: Tissue, food: Percent, peak_heat: Heat, weeks_bleached: Int }
+
+pub fn Tissue.after_year(self, water: Water) -> Outcome {
+  var tissue = self, food = 0, peak_heat: Heat = 0, weeks_bleached = 0
+  for warmth in water {
+    tissue = tissue.after_week(warmth)
+    food += tissue.mix.food()
+    if tissue.mix.condition() is :bleached { weeks_bleached += 1 }
+
+    // Heat that's only fading from last summer isn't this year's peak.
+    if warmth > 0 { peak_heat = max(peak_heat, tissue.heat) }
+  }
+
+  Outcome { tissue, food: food / weeks_in_year, peak_heat, weeks_bleached }
+}
