@@ -1,0 +1,54 @@
+// Where things are on the reef. Columns are lettered, and rows are numbered from shallow to deep.
+
+pub const columns = 10
+pub const rows = 6
+pub const patch_count = columns * rows
+
+pub type Column = Int where 0 <= it < columns
+pub type Row = Int where 0 <= it < rows
+
+// `warmth` is added to a summer's peak, in tenths of a degree. `light` scales growth, in percent.
+pub table Zone | warmth: Int | light: Int {
+  flat         | 6           | 115
+  crest        | 0           | 100
+  slope        | -6          | 75
+}
+
+pub data Place { column: Column, row: Row }
+
+pub Place is Shown {
+  fn text(self) -> Text { "{column_letter(@column)}{@row + 1}" }
+}
+
+pub fn column_letter(column: Column) -> Char { Char(u8(Int('A') + column)) }
+
+// Reads a name such as C4, in either case.
+pub fn parse(name: Str) -> Place? {
+  letter = try name.get(0)
+  column = try Column.of(Int(letter.lower_ascii()) - Int('a'))
+  number = try name[1..].parse_digits(10)
+  if not 1 <= number <= rows { return none }
+  Place { column, row: Int(number) - 1 }
+}
+
+// Every place, in the order that the map shows them.
+pub fn all() -> List<Place> {
+  List.filled_by(patch_count, index => Place { column: index % columns, row: index / columns })
+}
+
+pub fn Place.index(self) -> Int { @row * columns + @column }
+
+pub table zone_of(row: Row) -> Zone {
+  0..=1 => :flat
+  2..=3 => :crest
+  else  => :slope
+}
+
+pub fn Place.zone(self) -> Zone { zone_of(@row) }
+
+// The places that share an edge with this one.
+pub fn Place.neighbors(self) -> List<Place> {
+  [(0, -1), (-1, 0), (1, 0), (0, 1)].filter_map(((across, down)) => {
+    Place { column: try Column.of(@column + across), row: try Row.of(@row + down) }
+  })
+}
