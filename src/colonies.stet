@@ -1,0 +1,110 @@
+// One coral: how it's cut, how it grows or starves, and what it has been through.
+import ./algae { Heat, Mix, Outcome, Tissue }
+import ./places { Place, Zone }
+import ./weather { Summer }
+
+// A size is the percent of one patch of rock that a colony covers.
+pub const full_size = 100
+pub type CoralSize = Int where 1 <= it <= full_size
+
+// The food that a colony needs just to stay the same size.
+const upkeep = 20
+
+// What a colony loses in a year to each patch of seaweed beside it.
+pub const seaweed_toll = 3
+
+// The percent of a colony that starves in each week that it's bleached.
+const weekly_starvation = 7
+
+// How a colony stood at the end of a summer. A size of 0 means that it died.
+pub data Survey {
+  size: Int,
+  growth: Int,
+  mix: Mix,
+  peak_heat: Heat,
+  weeks_bleached: Int,
+  seaweed_sides: Int,
+}
+
+pub type Event =
+  | found(size: CoralSize, mix: Mix)
+  | cut_from(parent: Int, size: CoralSize, mix: Mix)
+  | gave(fragment: Int, size: CoralSize, left: CoralSize)
+  | planted(Place)
+  | dropped
+  | surveyed(Survey)
+
+pub data Entry { summer: Int, event: Event }
+
+// A fragment is a colony too, from the moment that it's cut.
+pub type Colony {
+  pub readonly tag: Int,
+  pub readonly size: CoralSize,
+  pub readonly tissue: Tissue,
+  pub readonly history: List<Entry>,
+}
+
+// A colony that was there before the team came.
+pub fn Colony.wild(tag: Int, size: CoralSize, mix: Mix) -> Colony {
+  first = Entry { summer: 0, event: :found(size, mix) }
+  Colony { tag, size, tissue: Tissue { mix }, history: [first] }
+}
+
+pub fn Colony.record(edit self, summer: Int, event: Event) {
+  @history.push(Entry { summer, event })
+}
+
+// Returns the fragment, which gets this tag.
+pub fn Colony.cut(edit self, size: CoralSize, tag: Int, summer: Int) -> Colony {
+  require size < @size
+  claim result.size == size and @size == old @size - size
+
+  // The fragment keeps its parent's recent heat too, so cutting can't cure a stressed coral.
+  claim result.tissue == old @tissue and @tissue == old @tissue
+
+  @size -= size
+  @record(summer, :gave(tag, size, @size))
+  first = Entry { summer, event: :cut_from(@tag, size, @tissue.mix) }
+  Colony { tag, size, tissue: @tissue, history: [first] }
+}
+
+// A colony grows in proportion to its size, and a small one gets a head start.
+fn size_after(size: CoralSize, year: Outcome, zone: Zone, seaweed_sides: Int) -> Int {
+  growth = (year.food - upkeep) * zone.light * (size + 25) / 25_000
+
+  // Growth stops at the patch's edge before the losses, so that a full colony suffers them too.
+  grown = min(size + growth, full_size)
+  starved_percent = min(year.weeks_bleached * weekly_starvation, 100)
+  max(grown * (100 - starved_percent) / 100 - seaweed_sides * seaweed_toll, 0)
+}
+
+// Takes the colony through the year that ends with this summer. Returns false if it died.
+pub fn Colony.live_through(edit self, summer: Summer, zone: Zone, seaweed_sides: Size) -> Bool {
+  claim @tissue == (old @tissue).after_year(summer.water(zone)).tissue
+  claim @tag == old @tag
+
+  year = @tissue.after_year(summer.water(zone))
+  size = size_after(@size, year, zone, seaweed_sides)
+  @record(summer.number, :surveyed(Survey {
+    size,
+    growth: size - @size,
+    mix: year.tissue.mix,
+    peak_heat: year.peak_heat,
+    weeks_bleached: year.weeks_bleached,
+    seaweed_sides,
+  }))
+
+  @tissue = year.tissue
+  if size == 0 { return false }
+  @size = size
+  true
+}
+
+// Returns none until the colony has seen a summer.
+pub fn Colony.last_survey(self) -> Survey? {
+  for entry in reverse @history {
+    if entry.event is :surveyed(survey) { return survey }
+  }
+
+  none
+}
