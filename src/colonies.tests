@@ -1,5 +1,5 @@
-const golden = Mix { gold: 8800, olive: 300, rust: 100 }
-const rusty = Mix { gold: 100, olive: 300, rust: 8400 }
+import ./samples { golden, rusty }
+
 const mild = Summer { number: 1, peak: 4, forecast: 4 }
 const scorching = Summer { number: 1, peak: 24, forecast: 24 }
 

@@ -1,0 +1,142 @@
+// The reef's patches and the boat's tub, and the work that divers do on them.
+import ./algae { Mix }
+import ./colonies { Colony, CoralSize }
+import ./places { Place, patch_count }
+
+// A colony is stored in its patch, which has room for just one.
+pub type Patch = sand | rock | seaweed | coral(Colony)
+
+// A colony that's gone. One that was dropped from the tub has no place.
+pub data Loss { colony: Colony, place: Place? }
+
+pub type Reef {
+  pub readonly patches: List<Patch>,
+  pub readonly tub: List<Colony> = [],  // Fragments that wait to be planted, oldest first.
+  pub readonly losses: List<Loss> = [],
+  pub readonly last_tag: Int = 0,
+} where patches.size == patch_count
+
+pub type Refusal =
+  | no_coral(Place)
+  | too_small(Place, size: CoralSize)
+  | occupied(Place)
+  | overgrown(Place)
+  | sandy(Place)
+  | no_seaweed(Place)
+  | empty_tub
+
+// What a patch holds when the team arrives.
+pub type Start = sand | rock | seaweed | coral(size: CoralSize, mix: Mix)
+
+pub fn Reef.new(starts: [Start]) -> Reef {
+  require starts.size == patch_count
+
+  var patches = List<Patch>(), last_tag = 0
+  for start in starts {
+    if start is :coral(_, _) { last_tag += 1 }
+    patches.push(match start {
+      :sand => :sand
+      :rock => :rock
+      :seaweed => :seaweed
+      :coral(size, mix) => :coral(Colony.wild(last_tag, size, mix))
+    })
+  }
+
+  Reef { patches, last_tag }
+}
+
+pub fn Reef.at(self, place: Place) -> read Patch { @patches[place.index()] }
+
+pub fn Patch.coral_size(self) -> Int {
+  if self is :coral(colony) { colony.size } else { 0 }
+}
+
+// All the living coral, on the rock and in the tub.
+pub spec fn Reef.total_coral(self) -> Int {
+  @patches.sum(patch => patch.coral_size()) + @tub.sum(fragment => fragment.size)
+}
+
+spec fn same_elsewhere(before: Reef, after: Reef, place: Place) -> Bool {
+  every other: Place {
+    if other != place { after.at(other) == before.at(other) }
+  }
+}
+
+// Cuts a fragment off the colony at a place, and puts it in the tub.
+pub fn Reef.cut(edit self, place: Place, size: CoralSize, summer: Int) {
+  claim succeeds == ((old self).at(place) is :coral(parent) and size < parent.size)
+  claim if fails { self == old self }
+  claim if succeeds {
+    (old self).at(place) is :coral(before)
+      and @at(place) is :coral(after)
+      and @tub.last() is some(fragment)
+      and @tub == old @tub + [fragment]
+      and fragment.size == size
+      and after.size == before.size - fragment.size
+      and fragment.tissue == before.tissue
+      and after.tissue == before.tissue
+      and after.tag == before.tag
+  }
+
+  claim same_elsewhere(old self, self, place)
+  claim @total_coral() == (old self).total_coral()
+
+  if edit @patches[place.index()] is :coral(parent) {
+    if size >= parent.size { fail Refusal.too_small(place, parent.size) }
+    @last_tag += 1
+    @tub.push(parent.cut(size, @last_tag, summer))
+  } else {
+    fail Refusal.no_coral(place)
+  }
+}
+
+// Plants the fragment that has been in the tub longest.
+pub fn Reef.plant(edit self, place: Place, summer: Int) {
+  claim succeeds == ((old self).at(place) is :rock and not (old @tub).is_empty())
+  claim if fails { self == old self }
+  claim if succeeds {
+    (old @tub).first() is some(fragment)
+      and @at(place) is :coral(planted)
+      and planted.tag == fragment.tag
+      and planted.size == fragment.size
+      and planted.tissue == fragment.tissue
+      and @tub == (old @tub)[1..]
+  }
+
+  claim same_elsewhere(old self, self, place)
+  claim @total_coral() == (old self).total_coral()
+
+  if @tub.is_empty() { fail Refusal.empty_tub }
+  match @at(place) {
+    :sand => fail Refusal.sandy(place)
+    :seaweed => fail Refusal.overgrown(place)
+    :coral(_) => fail Refusal.occupied(place)
+    :rock => {}
+  }
+
+  var fragment = @tub.remove(0)
+  fragment.record(summer, :planted(place))
+  @patches[place.index()] = :coral(fragment)
+}
+
+pub fn Reef.clear(edit self, place: Place) {
+  claim succeeds == ((old self).at(place) is :seaweed)
+  claim if succeeds { @at(place) is :rock } else { self == old self }
+  claim same_elsewhere(old self, self, place) and @tub == old @tub
+  claim @total_coral() == (old self).total_coral()
+
+  if @at(place) is not :seaweed { fail Refusal.no_seaweed(place) }
+  @patches[place.index()] = :rock
+}
+
+// Gives up the fragment that has been in the tub longest.
+pub fn Reef.drop_fragment(edit self, summer: Int) {
+  claim succeeds == not (old @tub).is_empty()
+  claim if succeeds { @tub == (old @tub)[1..] } else { self == old self }
+  claim @patches == old @patches
+
+  if @tub.is_empty() { fail Refusal.empty_tub }
+  var colony = @tub.remove(0)
+  colony.record(summer, :dropped)
+  @losses.push(Loss { colony, place: none })
+}

@@ -1,0 +1,38 @@
+import ./samples { at, golden, rusty, small_reef }
+
+test "fragments are planted in the order that they were cut, each with its parent's algae" {
+  var reef = small_reef()
+  reef.cut(at("A1"), 15, 1)
+  reef.cut(at("D1"), 19, 1)
+  reef.plant(at("E1"), 1)
+  reef.plant(at("B1"), 1)
+  expect reef.patches[..5].map(patch => patch.coral_size()) == [25, 19, 0, 1, 15]
+  expect reef.at(at("E1")) is :coral(first) and first.tag == 3 and first.tissue.mix == golden
+  expect reef.at(at("B1")) is :coral(second) and second.tag == 4 and second.tissue.mix == rusty
+}
+
+test "a cut has to leave some of a colony" {
+  var reef = small_reef()
+  expect reef.cut(at("A1"), each(40, 41), 1) fails :too_small(_, 40)
+  expect reef.cut(at(each("B1", "C1", "J6")), 5, 1) fails :no_coral(_)
+}
+
+test "a fragment needs bare rock" {
+  var reef = small_reef()
+  expect reef.plant(at("B1"), 1) fails :empty_tub
+  reef.cut(at("A1"), 5, 1)
+  expect reef.plant(at("D1"), 1) fails :occupied(_)
+  expect reef.plant(at("J6"), 1) fails :sandy(_)
+  expect reef.plant(at("C1"), 1) fails :overgrown(_)
+  reef.clear(at("C1"))
+  reef.plant(at("C1"), 1)
+  expect reef.clear(at("C1")) fails :no_seaweed(_)
+}
+
+test "a dropped fragment is remembered" {
+  var reef = small_reef()
+  reef.cut(at("A1"), 5, 1)
+  reef.drop_fragment(1)
+  expect reef.losses is [loss] and loss.colony.tag == 3 and loss.place is none
+  expect reef.drop_fragment(1) fails :empty_tub
+}
