@@ -1,7 +1,4 @@
-import ./samples { golden, rusty }
-
-const mild = Summer { number: 1, peak: 4, forecast: 4 }
-const scorching = Summer { number: 1, peak: 24, forecast: 24 }
+import ./samples { golden, mild, rusty, scorching }
 
 fn size_next_year(mix: Mix, summer: Summer, zone: Zone = :crest, seaweed_sides: Size = 0) -> Int {
   var colony = Colony.wild(1, 40, mix)

@@ -32,8 +32,12 @@ pub fn parse(name: Str) -> Place? {
 }
 
 // Every place, in the order that the map shows them.
-pub fn all() -> List<Place> {
-  List.filled_by(patch_count, index => Place { column: index % columns, row: index / columns })
+pub fn all() -> List<Place> { List.filled_by(patch_count, Place.from_index) }
+
+pub fn Place.from_index(index: Int) -> Place {
+  require 0 <= index < patch_count
+
+  Place { column: index % columns, row: index / columns }
 }
 
 pub fn Place.index(self) -> Int { @row * columns + @column }

@@ -1,7 +1,9 @@
-// The reef's patches and the boat's tub, and the work that divers do on them.
+// The reef's patches and the boat's tub, the work that divers do on them, and a year's passing.
+import random
 import ./algae { Mix }
 import ./colonies { Colony, CoralSize }
 import ./places { Place, patch_count }
+import ./weather { Summer }
 
 // A colony is stored in its patch, which has room for just one.
 pub type Patch = sand | rock | seaweed | coral(Colony)
@@ -139,4 +141,65 @@ pub fn Reef.drop_fragment(edit self, summer: Int) {
   var colony = @tub.remove(0)
   colony.record(summer, :dropped)
   @losses.push(Loss { colony, place: none })
+}
+
+fn Reef.seaweed_sides(self, place: Place) -> Size {
+  place.neighbors().count(neighbor => @at(neighbor) is :seaweed)
+}
+
+// The percent chance that seaweed takes a patch of bare rock in a year.
+fn seaweed_chance(seaweed_sides: Size) -> Int { 3 + 12 * seaweed_sides }
+
+// Takes one patch through a year. `roll` is a random number below 100.
+fn Reef.pass_year_at(edit self, place: Place, summer: Summer, seaweed_sides: Size, roll: Int) {
+  claim follows_own_algae((old self).at(place), @at(place), summer, place)
+  claim same_elsewhere(old self, self, place)
+
+  edit patch = @patches[place.index()]
+  if edit patch is :coral(colony) {
+    if not colony.live_through(summer, place.zone(), seaweed_sides) {
+      @losses.push(Loss { colony, place })
+      patch = :seaweed
+    }
+  } else if patch is :rock and roll < seaweed_chance(seaweed_sides) {
+    patch = :seaweed
+  }
+}
+
+// A colony that's on a patch after a year is the one that was there before. Its algae follow from
+// its own tissue and its zone's water, whatever its size, its neighbors and the dice were.
+spec fn follows_own_algae(before: Patch, after: Patch, summer: Summer, place: Place) -> Bool {
+  if after is :coral(now) {
+    before is :coral(was)
+      and now.tag == was.tag
+      and now.tissue == was.tissue.after_year(summer.water(place.zone())).tissue
+  } else {
+    true
+  }
+}
+
+// Takes the reef through the year that ends with this summer.
+pub fn Reef.pass_year(edit self, summer: Summer, edit rng: random.Rng) {
+  claim every place: Place {
+    follows_own_algae((old self).at(place), @at(place), summer, place)
+  }
+
+  // Seaweed is counted first, so that what grows this year doesn't also spread this year.
+  seaweed_sides = places.all().map(place => @seaweed_sides(place))
+  for index in 0..patch_count {
+    invariant every place: Place {
+      if place.index() < index {
+        follows_own_algae((old self).at(place), @at(place), summer, place)
+      } else {
+        @at(place) == (old self).at(place)
+      }
+    }
+
+    @pass_year_at(Place.from_index(index), summer, seaweed_sides[index], rng.below(100))
+  }
+}
+
+// The percent of the reef's rock that's under living coral, rounded down.
+pub fn Reef.cover(self) -> Int {
+  @patches.sum(patch => patch.coral_size()) / @patches.count(patch => patch is not :sand)
 }

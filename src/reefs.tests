@@ -1,4 +1,4 @@
-import ./samples { at, golden, rusty, small_reef }
+import ./samples { at, golden, mild, rusty, scorching, small_reef }
 
 test "fragments are planted in the order that they were cut, each with its parent's algae" {
   var reef = small_reef()
@@ -35,4 +35,31 @@ test "a dropped fragment is remembered" {
   reef.drop_fragment(1)
   expect reef.losses is [loss] and loss.colony.tag == 3 and loss.place is none
   expect reef.drop_fragment(1) fails :empty_tub
+}
+
+// Sand isn't counted: 60 of coral on five patches of rock.
+expect small_reef().cover() == 12
+
+test "a heatwave kills the gold colony and spares the rust one, and seaweed takes the dead" {
+  var reef = small_reef(), rng = random.new(1)
+  reef.pass_year(scorching, edit rng)
+  expect reef.at(at("A1")) is :coral(gold) and gold.tissue.mix.condition() == :bleached
+  reef.pass_year(mild, edit rng)
+  expect reef.at(at("A1")) is :seaweed
+  expect reef.at(at("D1")) is :coral(rust) and rust.tissue.mix.condition() == :healthy
+  expect reef.losses is [loss] and loss.colony.tag == 1 and loss.place == at("A1")
+}
+
+test "seaweed mostly spreads from seaweed, and never onto sand or a living colony" {
+  var rng = random.new(1), beside = 0, apart = 0
+  for _ in 0..1000 {
+    var reef = small_reef()
+    reef.pass_year(mild, edit rng)
+    if reef.at(at("B1")) is :seaweed { beside += 1 }
+    if reef.at(at("E1")) is :seaweed { apart += 1 }
+    expect reef.at(at("C2")) is :sand
+    expect reef.at(at("D1")) is :coral(colony) and colony.last_survey()?.seaweed_sides == 1
+  }
+
+  expect 120 <= beside <= 180 and 15 <= apart <= 45
 }
