@@ -1,0 +1,106 @@
+// A whole game: one boat, its dives, and twenty summers.
+import random
+import ./colonies { CoralSize }
+import ./places { Place }
+import ./reefs { Reef }
+import ./seabed
+import ./weather { Summer, last_summer }
+
+pub const dives_per_summer = 5
+
+pub type Dives = Int where 0 <= it <= dives_per_summer
+pub type SummerCount = Int where 0 <= it <= last_summer
+
+pub type Order = cut(Place, size: CoralSize) | plant(Place) | clear(Place) | drop | next
+
+pub type Refusal = game_over | no_dives | fragments_waiting | reef(reefs.Refusal)
+
+pub type Game {
+  pub readonly reef: Reef,
+  pub readonly summers_passed: SummerCount = 0,
+  pub readonly dives_left: Dives = dives_per_summer,
+  summers: List<Summer>,  // This is private, so that nothing can show the weather to come.
+  rng: random.Rng,
+} where summers.size == last_summer
+
+pub fn Game.new(seed: u64) -> Game {
+  claim result.summers_passed == 0 and result.dives_left == 5
+
+  var rng = random.new(seed)
+  reef = seabed.draw_reef(edit rng)
+  summers = weather.draw_summers(edit rng)
+  Game { reef, summers, rng }
+}
+
+pub fn Game.is_over(self) -> Bool { @summers_passed == last_summer }
+
+pub fn Game.past_summers(self) -> [Summer] { @summers[..@summers_passed] }
+
+// The coming summer as it's forecast, or none when the game is over.
+pub fn Game.forecast(self) -> Summer? {
+  summer = try @summers.get(@summers_passed)
+  Summer { ..summer, peak: summer.forecast }
+}
+
+// Planting is part of the dive that cut the fragment, so nothing is ever stranded in the tub.
+table takes_dive(order: Order) -> Bool {
+  :cut(_, _) or :clear(_)     => true
+  :plant(_) or :drop or :next => false
+}
+
+// This is the only way to change a game.
+pub fn Game.obey(edit self, order: Order) {
+  claim if fails { identical(self, old self) }
+  claim if old @summers_passed == 20 { fails }
+  claim if succeeds {
+    match order {
+      :next => @summers_passed == old @summers_passed + 1 and @dives_left == 5
+      :cut(_, _) | :clear(_) => @dives_left == old @dives_left - 1
+      :plant(_) | :drop => @dives_left == old @dives_left
+    }
+  }
+
+  claim if order is not :next { @summers_passed == old @summers_passed }
+
+  // A player is never stuck: the tub can always be emptied, and then the summer can pass.
+  claim if old @summers_passed < 20 {
+    if (old @reef.tub).is_empty() {
+      if order is :next { succeeds }
+    } else if order is :drop {
+      succeeds
+    }
+  }
+
+  // Divers never make coral, only lose it when told to, and never unseat a colony.
+  claim if order is not :next | :drop { @reef.total_coral() == (old @reef).total_coral() }
+  claim if order is not :next {
+    every place: Place {
+      if (old @reef).at(place) is :coral(was) {
+        @reef.at(place) is :coral(now) and now.tag == was.tag
+      }
+    }
+  }
+
+  if @is_over() { fail Refusal.game_over }
+  if takes_dive(order) and @dives_left == 0 { fail Refusal.no_dives }
+
+  summer = @summers[@summers_passed]
+  match order {
+    :cut(place, size) => @reef.cut(place, size, summer.number)
+    :plant(place) => @reef.plant(place, summer.number)
+    :clear(place) => @reef.clear(place)
+    :drop => @reef.drop_fragment(summer.number)
+    :next => @pass_summer(summer)
+  } catch reefs.Refusal(reason) {
+    fail Refusal.reef(reason)
+  }
+
+  if takes_dive(order) { @dives_left -= 1 }
+}
+
+fn Game.pass_summer(edit self, summer: Summer) {
+  if not @reef.tub.is_empty() { fail Refusal.fragments_waiting }
+  @reef.pass_year(summer, edit @rng)
+  @summers_passed += 1
+  @dives_left = dives_per_summer
+}

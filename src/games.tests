@@ -1,0 +1,35 @@
+import ./reefs { Patch }
+
+fn Game.first_place(self, matches: fn(Patch) -> Bool) -> Place {
+  places.all().first_where(place => matches(@reef.at(place))) else panic("there's no such patch")
+}
+
+fn Game.clear_any(edit self) { @obey(:clear(@first_place(patch => patch is :seaweed))) }
+
+test "the boat makes five dives, and the last fragment can still be planted" {
+  var game = Game.new(1)
+  for _ in 0..4 { game.clear_any() }
+  game.obey(:cut(game.first_place(patch => patch is :coral(_)), 5))
+  expect game.clear_any() fails :no_dives
+  expect game.obey(:next) fails :fragments_waiting
+  game.obey(:plant(game.first_place(patch => patch is :rock)))
+  game.obey(:next)
+  expect game.dives_left == 5
+}
+
+test "the game ends after twenty summers" {
+  var game = Game.new(1)
+  for number in 1..=20 {
+    expect game.forecast()?.number == number
+    game.obey(:next)
+  }
+
+  expect game.is_over() and game.forecast() is none
+  expect game.obey(:next) fails :game_over
+  expect game.clear_any() fails :game_over
+}
+
+test "the forecast doesn't give away the real peak" (seed: u64) {
+  game = Game.new(seed)
+  expect game.forecast()?.peak == game.summers[0].forecast
+}
