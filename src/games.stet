@@ -8,6 +8,9 @@ import ./weather { Summer, last_summer }
 
 pub const dives_per_summer = 5
 
+// The percent of the rock that coral has to cover at the end, for the reef to count as restored.
+pub const goal_cover = 70
+
 pub type Dives = Int where 0 <= it <= dives_per_summer
 pub type SummerCount = Int where 0 <= it <= last_summer
 
