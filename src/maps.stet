@@ -1,0 +1,64 @@
+// The lettered map of the reef.
+import ./algae { Condition, Kind }
+import ./colonies { Colony }
+import ./places { Place, columns, rows }
+import ./reefs { Patch, Reef }
+
+// This fits the widest cell, G100++, and a space.
+const cell_width = 7
+
+const legend = """
+  G gold  O olive  R rust   g o r pale   W bleached white   . rock  ~~~ seaweed
+  Size 1-100, then growth: ++ fast  + some  = none  - loss  -- heavy loss  * new
+  """
+
+table letter(condition: Condition, dominant: Kind) -> Char {
+  :healthy  | :gold  => 'G'
+  :healthy  | :olive => 'O'
+  :healthy  | :rust  => 'R'
+  :pale     | :gold  => 'g'
+  :pale     | :olive => 'o'
+  :pale     | :rust  => 'r'
+  :bleached | _      => 'W'
+}
+
+fn growth_mark(colony: Colony) -> Str {
+  survey = colony.last_survey() else return "*"
+  match survey.growth {
+    0 => "="
+    1..=9 => "+"
+    -9..=-1 => "-"
+    else => if survey.growth > 0 { "++" } else { "--" }
+  }
+}
+
+fn cell(patch: Patch) -> Text {
+  match patch {
+    :sand => ""
+    :rock => " ."
+    :seaweed => "~~~"
+    :coral(colony) => {
+      mix = colony.tissue.mix
+      "{letter(mix.condition(), mix.dominant())}{colony.size}{growth_mark(colony)}"
+    }
+  }
+}
+
+pub fn draw(reef: Reef) -> Text {
+  var header = "   "
+  for column in 0..columns {
+    header.add(" {places.column_letter(column)}".pad_end(cell_width))
+  }
+
+  var map = "{header.trim_end()}\n"
+  for row in 0..rows {
+    map.add("{row + 1}  ")
+    for column in 0..columns {
+      map.add(cell(reef.at(Place { column, row })).pad_end(cell_width))
+    }
+
+    map.add("{places.zone_of(row).name}\n")
+  }
+
+  "{map}\n{legend}"
+}
