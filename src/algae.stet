@@ -117,8 +117,11 @@ fn Mix.regrown(self, heat: Heat) -> Mix {
 // All that decides whether a coral bleaches: its own algae, and the heat that it has been through.
 pub data Tissue { mix: Mix, heat: Heat = 0 }
 
+// An eighth of the heat fades each week.
+fn heat_after_week(heat: Heat, warmth: Warmth) -> Heat { heat * 7 / 8 + warmth }
+
 fn Tissue.after_week(self, warmth: Warmth) -> Tissue {
-  heat = @heat * 7 / 8 + warmth
+  heat = heat_after_week(@heat, warmth)
   Tissue { mix: @mix.thinned(heat).regrown(heat), heat }
 }
 
@@ -126,6 +129,17 @@ pub const weeks_in_year = 52
 
 // The water around a coral in each week of a year.
 pub type Water = [Warmth; weeks_in_year]
+
+// The most heat that builds up in this water, in a coral that starts with none.
+pub fn most_heat(water: Water) -> Heat {
+  var heat: Heat = 0, most: Heat = 0
+  for warmth in water {
+    heat = heat_after_week(heat, warmth)
+    most = max(most, heat)
+  }
+
+  most
+}
 
 // How a coral's algae came through a year. `food` is the weekly average.
 pub data Outcome { tissue: Tissue, food: Percent, peak_heat: Heat, weeks_bleached: Int }

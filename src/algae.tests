@@ -50,3 +50,7 @@ test "even an empty coral takes up algae again" {
   empty = Tissue { mix: Mix { gold: 0, olive: 0, rust: 0 } }
   expect empty.after_year(year_ending_in(0)).tissue.mix.condition() == :healthy
 }
+
+test "a fresh coral feels the water's most heat" (warmth: Warmth) {
+  expect most_heat(year_ending_in(warmth)) == golden.after_year(year_ending_in(warmth)).peak_heat
+}

@@ -1,0 +1,83 @@
+// What the player is told each season, and at the end.
+import ./algae { Condition, Heat, Kind }
+import ./games { Game, goal_cover }
+import ./maps
+import ./places { Zone }
+import ./reefs { Reef }
+import ./weather { Summer, last_summer }
+
+pub fn heat_text(heat: Heat) -> Text { "{heat / 10}.{heat % 10}" }
+
+// One line for each zone, with its heat and the algae that can't bear it.
+fn heat_by_zone(summer: Summer) -> Text {
+  lines = Zone.all.map(zone => {
+    heat = algae.most_heat(summer.water(zone))
+    hurt = Kind.all.filter(kind => heat > kind.tolerance).map(kind => kind.name)
+    warning = if hurt.is_empty() { "" } else { "  too hot for {hurt.join(", ")}" }
+    "  {zone.name.pad_end(5)} {heat_text(heat).pad_start(4)}{warning}"
+  })
+
+  lines.join("\n")
+}
+
+fn count_in(reef: Reef, condition: Condition) -> Int {
+  reef.patches.count(
+    patch => patch is :coral(colony) and colony.tissue.mix.condition() == condition
+  )
+}
+
+fn census(reef: Reef) -> Text {
+  counts = Condition.all.map(condition => "{count_in(reef, condition)} {condition.name}")
+  "Coral covers {reef.cover()}% of the rock (goal {goal_cover}%). Colonies: {counts.join(", ")}."
+}
+
+pub fn boat(game: Game) -> Text {
+  dives = "{game.dives_left.with_noun("dive", "dives")} left"
+  if game.reef.tub.is_empty() { return "{dives}." }
+  fragments = game.reef.tub.map(fragment => {
+    "#{fragment.tag} ({fragment.tissue.mix.dominant().name} {fragment.size})"
+  })
+
+  "{dives}. In the tub: {fragments.join(", ")}."
+}
+
+fn verdict(cover: Int) -> Str {
+  if cover >= goal_cover + 15 {
+    "Coral runs from the flat to the deep, and the water is loud with fish."
+  } else if cover >= goal_cover {
+    "The reef is back. Parrotfish will keep the seaweed down from here."
+  } else if cover >= goal_cover - 25 {
+    "There are real coral gardens now, but the gaps between them haven't closed."
+  } else if cover >= goal_cover - 50 {
+    "A few thickets hold on. Another team will have to finish the work."
+  } else {
+    "Seaweed sways where the reef was."
+  }
+}
+
+// The map, and what the player needs in order to choose the next dive.
+pub fn status(game: Game) -> Text {
+  ahead = if game.forecast() is some(summer) {
+    "Heat forecast for summer {summer.number} of {last_summer}:\n{heat_by_zone(summer)}\n{boat(game)}"
+  } else {
+    "After {last_summer} summers, the boat comes home.\n{verdict(game.reef.cover())}"
+  }
+
+  "{maps.draw(game.reef)}\n\n{census(game.reef)}\n{ahead}"
+}
+
+fn deaths(reef: Reef, summer: Summer) -> List<Text> {
+  reef.losses.filter_map(loss => {
+    if loss.colony.history.last()?.summer != summer.number { return none }
+    "#{loss.colony.tag} at {try loss.place}"
+  })
+}
+
+// The news of the summer that has just passed, and then the status.
+pub fn season(game: Game) -> Text {
+  summer = game.past_summers().last() else panic("no summer has passed")
+  var news = "=== Summer {summer.number} ===\nThe heat reached:\n{heat_by_zone(summer)}\n"
+  dead = deaths(game.reef, summer)
+  if not dead.is_empty() { news.add("Died: {dead.join(", ")}.\n") }
+  "{news}\n{status(game)}"
+}

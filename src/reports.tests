@@ -1,0 +1,37 @@
+import random
+import ./samples { at, mild, scorching, small_reef }
+
+expect heat_text(0) == "0.0" and heat_text(135) == "13.5"
+expect verdict(70).starts_with("The reef is back") and not verdict(69).contains("is back")
+
+test "each zone's heat names the algae that it drives out" {
+  expect heat_by_zone(Summer { ..mild, peak: 18 }).lines() == [
+    "  flat  10.7  too hot for gold, olive",
+    "  crest  7.8  too hot for gold",
+    "  slope  5.1  too hot for gold",
+  ]
+  expect not heat_by_zone(Summer { ..mild, peak: 0 }).contains("too hot")
+}
+
+test "bleaching is counted, and a death is news only in its own summer" {
+  var reef = small_reef(), rng = random.new(1)
+  reef.pass_year(scorching, edit rng)
+  expect census(reef).ends_with("Colonies: 1 healthy, 0 pale, 1 bleached.")
+
+  reef.cut(at("D1"), 1, 2)
+  reef.drop_fragment(2)
+  reef.pass_year(Summer { ..mild, number: 2 }, edit rng)
+  expect deaths(reef, Summer { ..mild, number: 2 }) == ["#1 at A1"]
+  expect deaths(reef, Summer { ..mild, number: 3 }).is_empty()
+}
+
+test "every season has a map, and then a forecast or the verdict" {
+  var game = Game.new(1)
+  for number in 1..=20 {
+    game.obey(:next)
+    report = season(game)
+    expect report.starts_with("=== Summer {number} ===") and report.contains(maps.draw(game.reef))
+    expect report.contains("forecast for summer {number + 1} of 20") == (number < 20)
+    expect report.ends_with(if number < 20 { "5 dives left." } else { "where the reef was." })
+  }
+}
