@@ -1,0 +1,43 @@
+import random
+import ./samples { at, mild, scorching, small_reef }
+import ./weather
+
+expect mix_bar(Mix { gold: 5000, olive: 2000, rust: 1000 }) == "GGGGGOOR.."
+
+test "every bar has the same width" (mix: Mix) { expect mix_bar(mix).size == 10 }
+
+test "a fragment's history runs from its cutting to its death" {
+  var reef = small_reef(), rng = random.new(1)
+  reef.cut(at("A1"), 10, 1)
+  expect of_tag(reef, 3) is some(waiting) and waiting.starts_with("Colony #3, in the tub\n")
+  reef.plant(at("B1"), 1)
+  expect of_tag(reef, 3) == of_place(reef, at("B1"))
+  expect of_tag(reef, 1) is some(parent) and parent.ends_with("10 cut off as #3")
+
+  reef.pass_year(scorching, edit rng)
+  reef.pass_year(weather.Summer { ..mild, number: 2 }, edit rng)
+  expect of_tag(reef, 3) == """
+    Colony #3, which died at B1
+    Summer  Size  Heat  G%  O%  R%  Algae
+         1    10        88   3   1  GGGGGGGGG.  cut from #1
+         1                                      planted at B1
+         1     8  13.5   0   0   1  ..........  bleached, starved 6 wk, seaweed -3
+         2     0                                died, starved 27 wk, seaweed -3
+    """
+}
+
+test "a dropped fragment has a history, and what never was has none" {
+  var reef = small_reef()
+  reef.cut(at("A1"), 10, 1)
+  reef.drop_fragment(1)
+  expect of_tag(reef, 3) is some(text) and text.ends_with("dropped overboard")
+  expect of_tag(reef, each(0, 4)) is none and of_place(reef, at("B1")) is none
+}
+
+test "the list shows each living colony's mix" {
+  expect list(small_reef()).lines() == [
+    "At  Tag  Size  G%  O%  R%  Algae",
+    "A1   #1    40  88   3   1  GGGGGGGGG.  healthy",
+    "D1   #2    20   1   3  84  RRRRRRRRR.  healthy",
+  ]
+}
