@@ -1,0 +1,25 @@
+import ./samples { at }
+
+expect parse("cut c4") == :orders([:cut(at("C4"), 10)])
+expect parse("  CUT\tC4  25 ") == :orders([:cut(at("C4"), 25)])
+expect parse("p a1 b2") == :orders([:plant(at("A1")), :plant(at("B2"))])
+expect parse("clear j6") == :orders([:clear(at("J6"))])
+expect parse("history c4") == :history_at(at("C4"))
+expect parse("h #12") == :history_of(12) and parse("h 12") == :history_of(12)
+
+test "a size has to be a whole number that a coral could have" {
+  size = each("0", "-5", "101", "2.5", "big", "99999999999999999999")
+  expect parse("cut c4 {size}") fails :bad_size
+}
+
+test "one bad place refuses the whole command" { expect parse("clear a1 z9") fails :bad_place }
+
+test "other mistakes are told apart" {
+  expect parse(each("cut", "cut a1 2 3", "plant", "clear", "history")) fails :usage(_)
+  expect parse(each("", "swim", "next 5", "drop 2")) fails :unknown_command
+  expect parse("history z9") fails :bad_colony
+}
+
+test "no text makes the parser panic" (text: Text) {
+  _ = parse("{each("", "cut ", "cut a1 ", "plant ", "history ")}{text}") catch _ { return }
+}
