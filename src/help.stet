@@ -1,0 +1,57 @@
+// The instructions. Their numbers come from the rules, so that they can't fall out of date.
+import ./algae { Kind }
+import ./colonies { seaweed_toll }
+import ./commands { usual_fragment_size }
+import ./games { dives_per_summer, goal_cover }
+import ./reports { heat_text }
+import ./weather { last_summer }
+
+fn kinds() -> Text {
+  lines = Kind.all.map(kind => {
+    food = "{kind.food}".pad_start(3)
+    "  {kind.name.pad_end(5)}  feeds {food}, bears heat up to {heat_text(kind.tolerance)}"
+  })
+
+  lines.join("\n")
+}
+
+pub fn welcome(seed: u64) -> Text {
+  """
+    BRINGING BACK THE REEF (seed {seed})
+
+    You have one boat, {dives_per_summer} dives before each summer, and {last_summer} summers to get {goal_cover}% of
+    the rock under living coral. Each coral lives on a mix of algae inside it, and
+    the ones that grow it fastest are the first that heat drives out:
+    {kinds()}
+
+    Cut a fragment from a colony, plant it on bare rock, clear seaweed, and type
+    next to let a summer pass. Type help for all the commands.
+    """
+}
+
+pub fn instructions() -> Text {
+  """
+    cut C4 [SIZE]    Cut a fragment, of size {usual_fragment_size} unless you say, into the tub. 1 dive.
+    plant D2 ...     Plant the tub's oldest fragment on bare rock. Free.
+    clear E5 ...     Clear seaweed down to bare rock. 1 dive for each patch.
+    drop             Throw away the tub's oldest fragment.
+    next             Let a year pass, to the end of the next summer.
+    history C4       Show a colony's life. A tag, such as #3, finds dead ones too.
+    list             Show the algae in every living colony.
+    map              Show the map and the forecast again.
+    quit             Leave. The game isn't saved.
+    Join commands with semicolons: cut C4; plant D2. Short forms are p, n, h, l, m.
+
+    {kinds()}
+
+    - A fragment starts with its parent's algae, and the parent shrinks by its size.
+    - Heat is in degree-weeks. It builds up through a summer and fades afterward.
+      Summers are getting warmer, and some bring a heatwave.
+    - The flat is bright and hot. The slope is cool, but corals grow slowly there.
+    - A coral that loses its algae turns pale, and then white. A white one starves
+      until the algae that are left fill it again, which can take into next year.
+    - Survivors come back hardier and slower. In cool years, gold creeps back in.
+    - Seaweed spreads over bare rock, and each patch of it takes {seaweed_toll} a year from the
+      colonies that share an edge with it. Blank patches are sand: nothing grows.
+    """
+}

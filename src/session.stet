@@ -1,0 +1,89 @@
+// Turns each line that the player types into the game's answer. It uses no ports.
+import ./colonies { full_size }
+import ./commands { Command, Mistake }
+import ./games { Game, Order, Refusal }
+import ./help
+import ./histories
+import ./reefs
+import ./reports
+
+pub data Reply { texts: List<Text> = [], has_quit: Bool = false }
+
+// A line's commands run in order. The first that can't be done stops the rest, so that a slip
+// earlier in a line never lets a summer pass.
+pub fn answer(edit game: Game, line: Str) -> Reply {
+  var reply = Reply {}
+  for text in line.split(';') {
+    if text.is_blank() { continue }
+    run(edit game, commands.parse(text), edit reply) catch e {
+      reply.texts.push(match e {
+        Mistake(mistake) => mistake_text(mistake)
+        Refusal(refusal) => refusal_text(refusal)
+      })
+
+      break
+    }
+
+    if reply.has_quit { break }
+  }
+
+  reply
+}
+
+fn run(edit game: Game, command: Command, edit reply: Reply) {
+  match command {
+    :orders(orders) => for order in orders {
+      game.obey(order)
+      reply.texts.push(confirmation(game, order))
+    }
+    :history_at(place) => {
+      reply.texts.push(histories.of_place(game.reef, place) else "There's no coral at {place}.")
+    }
+    :history_of(tag) => {
+      reply.texts.push(histories.of_tag(game.reef, tag) else "No colony has the tag #{tag}.")
+    }
+    :list => reply.texts.push(histories.list(game.reef))
+    :map => reply.texts.push(reports.status(game))
+    :help => reply.texts.push(help.instructions())
+    :quit => reply.has_quit = true
+  }
+}
+
+// Describes an order that the game has just obeyed.
+fn confirmation(game: Game, order: Order) -> Text {
+  boat = reports.boat(game)
+  match order {
+    :cut(place, size) =>
+      "Cut {size} from {place}, leaving {game.reef.at(place).coral_size()}. {boat}"
+    :plant(place) => "Planted at {place}. {boat}"
+    :clear(place) => "Cleared {place}. {boat}"
+    :drop => "Dropped a fragment. {boat}"
+    :next => "\n{reports.season(game)}"
+  }
+}
+
+fn mistake_text(mistake: Mistake) -> Text {
+  match mistake {
+    :unknown_command => "That isn't a command. Type help for the list."
+    :bad_place => "A place is a column and a row of the map, from A1 to J6."
+    :bad_size => "A size is a whole number from 1 to {full_size}."
+    :bad_colony => "Name a colony by its place, such as C4, or its tag, such as #3."
+    :usage(example) => "Type it like this: {example}"
+  }
+}
+
+fn refusal_text(refusal: Refusal) -> Text {
+  match refusal {
+    :game_over => "The last summer is over. You can still use map, list, history and quit."
+    :no_dives => "The boat has no dives left. Type next to let the summer pass."
+    :fragments_waiting => "Fragments can't last a year in the tub. Plant or drop them first."
+    :reef(:no_coral(place)) => "There's no coral at {place}."
+    :reef(:too_small(place, size)) =>
+      "{place} is only size {size}, and a cut has to leave some of it."
+    :reef(:occupied(place)) => "A colony already grows at {place}."
+    :reef(:overgrown(place)) => "Seaweed covers {place}. Clear it first."
+    :reef(:sandy(place)) => "{place} is sand, and coral needs rock."
+    :reef(:no_seaweed(place)) => "There's no seaweed at {place}."
+    :reef(:empty_tub) => "The tub is empty. Cut a fragment first."
+  }
+}

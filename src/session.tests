@@ -1,0 +1,63 @@
+import random
+import ./places { Place }
+
+// With seed 1, C4 has a gold colony of size 45, A1 and B1 are rock, D1 is seaweed and E1 is sand.
+fn say(line: Str) -> List<Text> {
+  var game = Game.new(1)
+  answer(edit game, line).texts
+}
+
+test "each order is confirmed" {
+  expect say("cut c4 15; cut f2;; plant a1; drop; clear d1") == [
+    "Cut 15 from C4, leaving 30. 4 dives left. In the tub: #7 (gold 15).",
+    "Cut 10 from F2, leaving 4. 3 dives left. In the tub: #7 (gold 15), #8 (rust 10).",
+    "Planted at A1. 3 dives left. In the tub: #8 (rust 10).",
+    "Dropped a fragment. 3 dives left.",
+    "Cleared D1. 2 dives left.",
+  ]
+}
+
+test "each refusal says why" {
+  expect say("cut a1") == ["There's no coral at A1."]
+  expect say("cut c4 45") == ["C4 is only size 45, and a cut has to leave some of it."]
+  expect say("plant a1") == ["The tub is empty. Cut a fragment first."]
+  expect say("clear c4") == ["There's no seaweed at C4."]
+  expect say("history 7") == ["No colony has the tag #7."]
+  expect say("cut c4; cut c4; plant a1 a1").last() == "A colony already grows at A1."
+  expect say("cut c4; plant d1").last() == "Seaweed covers D1. Clear it first."
+  expect say("cut c4; plant e1").last() == "E1 is sand, and coral needs rock."
+}
+
+test "a slip or a quit stops the rest of its line" {
+  var game = Game.new(1)
+  _ = answer(edit game, "{each("swim", "cut a1", "quit")}; next")
+  expect game.summers_passed == 0
+}
+
+test "histories can still be read after the last summer" {
+  texts = say("{"next;".repeat(20)} history 3; next")
+  expect texts[20].starts_with("Colony #3") and texts[21].starts_with("The last summer is over")
+}
+
+test "through a whole game of random orders, every colony is in exactly one place" (seed: u64) {
+  var game = Game.new(seed), rng = random.new(seed)
+  while not game.is_over() {
+    for _ in 0..30 {
+      place = Place.from_index(rng.below(places.patch_count))
+      lines = ["cut {place} {1 + rng.below(20)}", "plant {place}", "clear {place}"]
+      _ = answer(edit game, lines[rng.below(3)])
+    }
+
+    _ = answer(edit game, "{"drop;".repeat(game.reef.tub.size)} next")
+  }
+
+  var tags = game.reef.losses.map(loss => loss.colony.tag)
+  for patch in game.reef.patches {
+    if patch is :coral(colony) { tags.push(colony.tag) }
+  }
+
+  expect tags.sorted() == List.filled_by(game.reef.last_tag, index => index + 1)
+  for tag in tags {
+    expect answer(edit game, "h {tag}").texts[0].starts_with("Colony #{tag},")
+  }
+}
