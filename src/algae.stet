@@ -16,7 +16,7 @@ pub type Heat = Int where 0 <= it <= 400
 // room, and `tolerance` is the most heat that it bears.
 pub table Kind | food: Percent | vigor: Percent | tolerance: Heat {
   gold         | 100           | 28             | 40
-  olive        | 72            | 21             | 80
+  tan          | 72            | 21             | 80
   rust         | 48            | 16             | 130
 }
 
@@ -34,25 +34,25 @@ const weekly_drift = 2
 
 const worst_weekly_loss = 60
 
-pub data Mix { gold: Share, olive: Share, rust: Share } where gold + olive + rust <= capacity
+pub data Mix { gold: Share, tan: Share, rust: Share } where gold + tan + rust <= capacity
 
 pub type Condition = healthy | pale | bleached
 
 pub fn Mix.share(self, kind: Kind) -> Share {
   match kind {
     :gold => @gold
-    :olive => @olive
+    :tan => @tan
     :rust => @rust
   }
 }
 
-pub fn Mix.total(self) -> Share { @gold + @olive + @rust }
+pub fn Mix.total(self) -> Share { @gold + @tan + @rust }
 
 // The kind that gives the coral its color. A tie goes to the more sensitive one.
 pub fn Mix.dominant(self) -> Kind {
   claim every kind: Kind { @share(kind) <= @share(result) }
 
-  if @gold >= max(@olive, @rust) { :gold } else if @olive >= @rust { :olive } else { :rust }
+  if @gold >= max(@tan, @rust) { :gold } else if @tan >= @rust { :tan } else { :rust }
 }
 
 pub fn Mix.condition(self) -> Condition {
@@ -65,7 +65,7 @@ pub fn Mix.condition(self) -> Condition {
 
 // How well this mix feeds its host, where tissue that's full of gold gives 100.
 pub fn Mix.food(self) -> Percent {
-  (@gold * Kind.gold.food + @olive * Kind.olive.food + @rust * Kind.rust.food) / capacity
+  (@gold * Kind.gold.food + @tan * Kind.tan.food + @rust * Kind.rust.food) / capacity
 }
 
 // The percent of a kind that's lost in a week at this heat.
@@ -89,11 +89,7 @@ fn Mix.survivors(self, kind: Kind, heat: Heat) -> Share {
 }
 
 fn Mix.thinned(self, heat: Heat) -> Mix {
-  Mix {
-    gold: @survivors(:gold, heat),
-    olive: @survivors(:olive, heat),
-    rust: @survivors(:rust, heat),
-  }
+  Mix { gold: @survivors(:gold, heat), tan: @survivors(:tan, heat), rust: @survivors(:rust, heat) }
 }
 
 // How many of a kind are added in a week. Each takes at most a third of the room, so all three fit.
@@ -109,7 +105,7 @@ fn Mix.offspring(self, kind: Kind, heat: Heat) -> Share {
 fn Mix.regrown(self, heat: Heat) -> Mix {
   Mix {
     gold: @gold + @offspring(:gold, heat),
-    olive: @olive + @offspring(:olive, heat),
+    tan: @tan + @offspring(:tan, heat),
     rust: @rust + @offspring(:rust, heat),
   }
 }

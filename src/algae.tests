@@ -1,5 +1,5 @@
-const golden = Tissue { mix: Mix { gold: 8500, olive: 500, rust: 300 } }
-const rusty = Tissue { mix: Mix { gold: 300, olive: 500, rust: 8000 } }
+const golden = Tissue { mix: Mix { gold: 8500, tan: 500, rust: 300 } }
+const rusty = Tissue { mix: Mix { gold: 300, tan: 500, rust: 8000 } }
 
 // A cool year that ends with ten weeks at this warmth.
 fn year_ending_in(warmth: Warmth) -> Water {
@@ -8,11 +8,11 @@ fn year_ending_in(warmth: Warmth) -> Water {
   water
 }
 
-expect Mix { gold: 3499, olive: 0, rust: 0 }.condition() == :bleached
-expect Mix { gold: 1500, olive: 1000, rust: 1000 }.condition() == :pale
-expect Mix { gold: 0, olive: 6999, rust: 0 }.condition() == :pale
-expect Mix { gold: 0, olive: 0, rust: 7000 }.condition() == :healthy
-expect Mix { gold: 10, olive: 40, rust: 40 }.dominant() == :olive
+expect Mix { gold: 3499, tan: 0, rust: 0 }.condition() == :bleached
+expect Mix { gold: 1500, tan: 1000, rust: 1000 }.condition() == :pale
+expect Mix { gold: 0, tan: 6999, rust: 0 }.condition() == :pale
+expect Mix { gold: 0, tan: 0, rust: 7000 }.condition() == :healthy
+expect Mix { gold: 10, tan: 40, rust: 40 }.dominant() == :tan
 
 test "gold feeds a coral best in cool water" {
   cool = year_ending_in(0)
@@ -47,7 +47,7 @@ test "hardier algae fill a bleached coral, until cool years bring gold back" {
 }
 
 test "even an empty coral takes up algae again" {
-  empty = Tissue { mix: Mix { gold: 0, olive: 0, rust: 0 } }
+  empty = Tissue { mix: Mix { gold: 0, tan: 0, rust: 0 } }
   expect empty.after_year(year_ending_in(0)).tissue.mix.condition() == :healthy
 }
 

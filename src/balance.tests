@@ -10,7 +10,7 @@ table wanted(team: Team, zone: Zone) -> Kind {
   :only_gold or :idle | _      => :gold
   :only_rust          | _      => :rust
   :matching           | :flat  => :rust
-  :matching           | :crest => :olive
+  :matching           | :crest => :tan
   :matching           | :slope => :gold
 }
 

@@ -9,7 +9,7 @@ import ./weather { last_summer }
 fn kinds() -> Text {
   lines = Kind.all.map(kind => {
     food = "{kind.food}".pad_start(3)
-    "  {kind.name.pad_end(5)}  feeds {food}, bears heat up to {heat_text(kind.tolerance)}"
+    "  {kind.name.pad_end(4)}  feeds {food}, bears heat up to {heat_text(kind.tolerance)}"
   })
 
   lines.join("\n")

@@ -8,7 +8,7 @@ import ./reports { heat_text }
 
 const bar_width = 10
 
-// Draws a mix as a bar, such as GGGGGOOR.., where the dots are empty room.
+// Draws a mix as a bar, such as GGGGGTTR.., where the dots are empty room.
 fn mix_bar(mix: Mix) -> Text {
   var bar = "", filled = 0
   for kind in Kind.all {
@@ -57,7 +57,7 @@ fn entry_row(entry: Entry) -> List<Text> {
 }
 
 fn history(colony: Colony, whereabouts: Str) -> Text {
-  var rows: List<List<Text>> = [["Summer", "Size", "Heat", "G%", "O%", "R%", "Algae"]]
+  var rows: List<List<Text>> = [["Summer", "Size", "Heat", "G%", "T%", "R%", "Algae"]]
   rows += colony.history.map(entry_row)
   entries = unicode.format_table(rows, List.filled(6, Align.right))
   "Colony #{colony.tag}, {whereabouts}\n{entries.trim_end()}"
@@ -83,7 +83,7 @@ pub fn of_tag(reef: Reef, tag: Int) -> Text? {
 
 // Every living colony's algae, for choosing which to cut.
 pub fn list(reef: Reef) -> Text {
-  var rows: List<List<Text>> = [["At", "Tag", "Size", "G%", "O%", "R%", "Algae"]]
+  var rows: List<List<Text>> = [["At", "Tag", "Size", "G%", "T%", "R%", "Algae"]]
   for place in places.all() {
     :coral(colony) = reef.at(place) else continue
     mix = colony.tissue.mix

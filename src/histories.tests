@@ -2,7 +2,7 @@ import random
 import ./samples { at, mild, scorching, small_reef }
 import ./weather
 
-expect mix_bar(Mix { gold: 5000, olive: 2000, rust: 1000 }) == "GGGGGOOR.."
+expect mix_bar(Mix { gold: 5000, tan: 2000, rust: 1000 }) == "GGGGGTTR.."
 
 test "every bar has the same width" (mix: Mix) { expect mix_bar(mix).size == 10 }
 
@@ -18,7 +18,7 @@ test "a fragment's history runs from its cutting to its death" {
   reef.pass_year(weather.Summer { ..mild, number: 2 }, edit rng)
   expect of_tag(reef, 3) == """
     Colony #3, which died at B1
-    Summer  Size  Heat  G%  O%  R%  Algae
+    Summer  Size  Heat  G%  T%  R%  Algae
          1    10        88   3   1  GGGGGGGGG.  cut from #1
          1                                      planted at B1
          1     8  13.5   0   0   1  ..........  bleached, starved 6 wk, seaweed -3
@@ -36,7 +36,7 @@ test "a dropped fragment has a history, and what never was has none" {
 
 test "the list shows each living colony's mix" {
   expect list(small_reef()).lines() == [
-    "At  Tag  Size  G%  O%  R%  Algae",
+    "At  Tag  Size  G%  T%  R%  Algae",
     "A1   #1    40  88   3   1  GGGGGGGGG.  healthy",
     "D1   #2    20   1   3  84  RRRRRRRRR.  healthy",
   ]

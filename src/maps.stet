@@ -8,18 +8,18 @@ import ./reefs { Patch, Reef }
 const cell_width = 7
 
 const legend = """
-  G gold  O olive  R rust   g o r pale   W bleached white   . rock  ~~~ seaweed
+  G gold  T tan  R rust   g t r pale   W bleached white   . rock  ~~~ seaweed
   Size 1-100, then growth: ++ fast  + some  = none  - loss  -- heavy loss  * new
   """
 
 table letter(condition: Condition, dominant: Kind) -> Char {
-  :healthy  | :gold  => 'G'
-  :healthy  | :olive => 'O'
-  :healthy  | :rust  => 'R'
-  :pale     | :gold  => 'g'
-  :pale     | :olive => 'o'
-  :pale     | :rust  => 'r'
-  :bleached | _      => 'W'
+  :healthy  | :gold => 'G'
+  :healthy  | :tan  => 'T'
+  :healthy  | :rust => 'R'
+  :pale     | :gold => 'g'
+  :pale     | :tan  => 't'
+  :pale     | :rust => 'r'
+  :bleached | _     => 'W'
 }
 
 fn growth_mark(colony: Colony) -> Str {

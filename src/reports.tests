@@ -6,7 +6,7 @@ expect verdict(70).starts_with("The reef is back") and not verdict(69).contains(
 
 test "each zone's heat names the algae that it drives out" {
   expect heat_by_zone(Summer { ..mild, peak: 18 }).lines() == [
-    "  flat  10.7  too hot for gold, olive",
+    "  flat  10.7  too hot for gold, tan",
     "  crest  7.8  too hot for gold",
     "  slope  5.1  too hot for gold",
   ]

@@ -4,8 +4,8 @@ import ./places { Place, patch_count }
 import ./reefs { Reef, Start }
 import ./weather { Summer }
 
-pub const golden = Mix { gold: 8800, olive: 300, rust: 100 }
-pub const rusty = Mix { gold: 100, olive: 300, rust: 8400 }
+pub const golden = Mix { gold: 8800, tan: 300, rust: 100 }
+pub const rusty = Mix { gold: 100, tan: 300, rust: 8400 }
 pub const mild = Summer { number: 1, peak: 4, forecast: 4 }
 pub const scorching = Summer { number: 1, peak: 24, forecast: 24 }
 
