@@ -19,13 +19,17 @@ pub const forecast_error = 3
 const summer_curve = [10, 25, 45, 65, 80, 92, 100, 100, 92, 80, 65, 45]
 
 // One summer in each stretch of this many has a heatwave, so that no game is all luck. It's never
-// the first of its stretch, so two never come in a row.
+// the last of its stretch, so two never come in a row, and the final cover counts the coral that
+// starves in the year after the last one.
 const stretch = 5
+
+// The player gets one ordinary summer to learn from.
+const earliest_heatwave = 2
 
 pub fn draw_summers(edit rng: random.Rng) -> List<Summer> {
   var summers = List<Summer>()
   for first in 1..=last_summer by stretch {
-    heatwave = first + rng.between(1, stretch - 1)
+    heatwave = rng.between(max(first, earliest_heatwave), first + stretch - 2)
     for number in first..first + stretch {
       summers.push(draw_summer(number, number == heatwave, edit rng))
     }

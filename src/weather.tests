@@ -14,3 +14,10 @@ test "deeper water is never warmer, and only summer is warm at all" (summer: Sum
   expect summer.water(:flat)[..40].all(warmth => warmth == 0)
   expect summer.water(:crest).max() == summer.peak
 }
+
+test "neither the first summer nor the last is a heatwave" (seed: u64) {
+  var rng = random.new(seed)
+  summers = draw_summers(edit rng)
+  expect summers[1..5].any(summer => summer.peak >= summers[0].peak + 4)
+  expect summers[15..19].any(summer => summer.peak >= summers[19].peak + 4)
+}
