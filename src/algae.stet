@@ -117,6 +117,18 @@ pub data Tissue { mix: Mix, heat: Heat = 0 }
 fn heat_after_week(heat: Heat, warmth: Warmth) -> Heat { heat * 7 / 8 + warmth }
 
 fn Tissue.after_week(self, warmth: Warmth) -> Tissue {
+  // A week that's too hot for a kind always drives some of it out.
+  claim every kind: Kind {
+    if result.heat > kind.tolerance and @mix.share(kind) > 0 {
+      result.mix.share(kind) < @mix.share(kind)
+    }
+  }
+
+  // Heat that every kind bears never costs a healthy coral its color.
+  claim if @mix.condition() is :healthy and result.heat <= Kind.gold.tolerance {
+    result.mix.condition() is :healthy
+  }
+
   heat = heat_after_week(@heat, warmth)
   Tissue { mix: @mix.thinned(heat).regrown(heat), heat }
 }
