@@ -11,3 +11,16 @@
 4. A colony's bleaching depends on its own mix and recent heat, and on nothing else.
 5. The algae that grow coral fastest cope worst with heat, and what heat drives out leaves room for hardier kinds.
 6. I get twenty summers, and one boat's dives in each. An order that's refused costs me nothing.
+
+## Other rules
+- The reef has 60 patches, of which 10 are sand and don't count toward cover. Rows 1 and 2 are the hot, bright flat, 3 and 4 the crest, and 5 and 6 the cool, dim slope.
+- A colony's size is the percent of its patch that it covers, from 1 to 100. Coral never spreads to another patch by itself.
+- A cut takes a dive, and so does clearing one patch. Planting is free. Unused dives are lost.
+- A fragment can be any size that leaves some of its parent, and is 10 by default. It carries its parent's recent heat too.
+- Fragments wait in the tub, and leave it oldest first. A summer can't pass until they're all planted or dropped.
+- A coral is pale when algae fill less than 70% of it, and white below 35%. Each white week starves away 7% of it, and those weeks can run on into the next year. White coral counts as cover while it lives.
+- Seaweed spreads over bare rock and takes a dead colony's patch. It costs each colony that shares an edge with it 3 a year.
+- Each five summers have one heatwave. It's never the game's first summer or its last, and two never come in a row. A forecast is within 0.3 degrees of the real peak.
+- Every colony has a tag that's never reused, which finds its history even after it has died or been dropped.
+- A mistyped command or a refused order stops the rest of its line. What came before it stays done.
+- After the last summer, the map, the list and the histories can still be read. `quit` or the end of the input exits with 0, and a bad option or unreadable input with 2.
