@@ -135,6 +135,8 @@ fn Tissue.after_week(self, warmth: Warmth) -> Tissue {
 
 pub const weeks_in_year = 52
 
+pub type Weeks = Int where 0 <= it <= weeks_in_year
+
 // The water around a coral in each week of a year.
 pub type Water = [Warmth; weeks_in_year]
 
@@ -150,11 +152,17 @@ pub fn most_heat(water: Water) -> Heat {
 }
 
 // How a coral's algae came through a year. `food` is the weekly average.
-pub data Outcome { tissue: Tissue, food: Percent, peak_heat: Heat, weeks_bleached: Int }
+pub data Outcome { tissue: Tissue, food: Percent, peak_heat: Heat, weeks_bleached: Weeks }
 
 pub fn Tissue.after_year(self, water: Water) -> Outcome {
+  // A coral that's never white is at least 35% full, if only of rust, and that feeds it 16.
+  claim if result.weeks_bleached == 0 { result.food >= 16 }
+
   var tissue = self, food = 0, peak_heat: Heat = 0, weeks_bleached = 0
-  for warmth in water {
+  for week, warmth in water {
+    invariant 0 <= weeks_bleached <= week
+    invariant if weeks_bleached == 0 { food >= 16 * week }
+
     tissue = tissue.after_week(warmth)
     food += tissue.mix.food()
     if tissue.mix.condition() is :bleached { weeks_bleached += 1 }

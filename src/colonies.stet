@@ -1,5 +1,5 @@
 // One coral: how it's cut, how it grows or starves, and what it has been through.
-import ./algae { Heat, Mix, Outcome, Tissue }
+import ./algae { Heat, Mix, Outcome, Percent, Tissue }
 import ./places { Place, Zone }
 import ./weather { Summer }
 
@@ -69,7 +69,10 @@ pub fn Colony.cut(edit self, size: CoralSize, tag: Int, summer: Int) -> Colony {
 }
 
 // A colony grows in proportion to its size, and a small one gets a head start.
-fn size_after(size: CoralSize, year: Outcome, zone: Zone, seaweed_sides: Int) -> Int {
+pub fn size_after(size: CoralSize, year: Outcome, zone: Zone, seaweed_sides: Size) -> Int {
+  // No colony outgrows its losses, however large and well fed it is.
+  claim 0 <= result <= max(100 - 7 * year.weeks_bleached - 3 * seaweed_sides, 0)
+
   growth = (year.food - upkeep) * zone.light * (size + 25) / 25_000
 
   // Growth stops at the patch's edge before the losses, so that a full colony suffers them too.
@@ -78,10 +81,33 @@ fn size_after(size: CoralSize, year: Outcome, zone: Zone, seaweed_sides: Int) ->
   max(grown * (100 - starved_percent) / 100 - seaweed_sides * seaweed_toll, 0)
 }
 
+// From the size that a colony would have reached, each white week takes 7%, and then each patch of
+// seaweed takes 3.
+claim every size: CoralSize, year: Outcome, zone: Zone, seaweed_sides: Size {
+  unharmed = size_after(size, Outcome { ..year, weeks_bleached: 0 }, zone, 0)
+  starved = unharmed * max(100 - 7 * year.weeks_bleached, 0) / 100
+  size_after(size, year, zone, seaweed_sides) == max(starved - 3 * seaweed_sides, 0)
+}
+
+// More food never leaves a colony smaller, so the algae that feed it best grow it fastest.
+claim every size: CoralSize, year: Outcome, zone: Zone, seaweed_sides: Size, more: Percent {
+  if more >= year.food {
+    size_after(size, Outcome { ..year, food: more }, zone, seaweed_sides)
+      >= size_after(size, year, zone, seaweed_sides)
+  }
+}
+
 // Takes the colony through the year that ends with this summer. Returns false if it died.
 pub fn Colony.live_through(edit self, summer: Summer, zone: Zone, seaweed_sides: Size) -> Bool {
-  claim @tissue == (old @tissue).after_year(summer.water(zone)).tissue
+  spec own_year = (old @tissue).after_year(summer.water(zone))
+  spec new_size = size_after(old @size, own_year, zone, seaweed_sides)
+  claim @tissue == own_year.tissue
   claim @tag == old @tag
+  claim result == (new_size > 0)
+  claim if result { @size == new_size }
+
+  // Only bleaching or seaweed can kill a colony, however small it is.
+  claim if own_year.weeks_bleached == 0 and seaweed_sides == 0 { result }
 
   year = @tissue.after_year(summer.water(zone))
   size = size_after(@size, year, zone, seaweed_sides)

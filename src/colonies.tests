@@ -37,3 +37,27 @@ test "seaweed smothers a small fragment" {
   expect not colony.live_through(mild, :crest, 4)
   expect colony.last_survey() is some(last) and last.size == 0 and last.growth == -2
 }
+
+fn size_on(size: CoralSize, food: Percent, zone: Zone, white_weeks: Int, seaweed: Size) -> Int {
+  year = Outcome { tissue: Tissue { mix: golden }, food, peak_heat: 0, weeks_bleached: white_weeks }
+  size_after(size, year, zone, seaweed)
+}
+
+test "growth goes by spare food, light and size" {
+  expect Zone.all.map(zone => size_on(25, 90, zone, 0, 0)) == [41, 39, 35]
+  expect size_on(75, 70, :crest, 0, 0) == 95
+  expect size_on(1, 90, :crest, 0, 0) == 8
+  expect size_on(75, 20, :crest, 0, 0) == 75
+  expect size_on(75, 0, :crest, 0, 0) == 67
+}
+
+test "a full colony can't outgrow starvation or seaweed" {
+  expect size_on(100, 90, :flat, 1, 0) == 93
+  expect size_on(100, 90, :flat, 0, 1) == 97
+  expect size_on(100, 80, :flat, 3, 2) == 73
+}
+
+test "fifteen white weeks kill even a full colony" {
+  expect size_on(100, 60, :flat, 14, 0) == 2
+  expect size_on(100, 60, :flat, each(15, 52), 0) == 0
+}
