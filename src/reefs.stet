@@ -2,7 +2,7 @@
 import random
 import ./algae { Mix }
 import ./colonies { Colony, CoralSize }
-import ./places { Place, patch_count }
+import ./places { Place, Zone, patch_count }
 import ./weather { Summer }
 
 // A colony is stored in its patch, which has room for just one.
@@ -143,16 +143,65 @@ pub fn Reef.drop_fragment(edit self, summer: Int) {
   @losses.push(Loss { colony, place: none })
 }
 
+spec fn Reef.seaweed_on(self, column: Int, row: Int) -> Int {
+  is_on_map = 0 <= column < 10 and 0 <= row < 6
+  if is_on_map and @at(Place { column, row }) is :seaweed { 1 } else { 0 }
+}
+
+// How many patches of seaweed share an edge with a place. This doesn't call `neighbors`, so that it
+// checks that too.
+spec fn Reef.seaweed_beside(self, place: Place) -> Int {
+  Place { column, row } = place
+  @seaweed_on(column, row - 1)
+    + @seaweed_on(column - 1, row)
+    + @seaweed_on(column + 1, row)
+    + @seaweed_on(column, row + 1)
+}
+
 fn Reef.seaweed_sides(self, place: Place) -> Size {
+  claim result == @seaweed_beside(place)
+
   place.neighbors().count(neighbor => @at(neighbor) is :seaweed)
 }
 
 // The percent chance that seaweed takes a patch of bare rock in a year.
 fn seaweed_chance(seaweed_sides: Size) -> Int { 3 + 12 * seaweed_sides }
 
+// All that a year may do to a patch. A colony's algae follow from its own tissue and its zone's
+// water, whatever its size, its neighbors and the dice were. It's gone only if its size came to 0.
+spec fn is_year_older(
+  before: Patch,
+  after: Patch,
+  summer: Summer,
+  zone: Zone,
+  seaweed_sides: Size,
+) -> Bool {
+  match before {
+    :sand | :seaweed => after == before
+    :rock => after is :rock | :seaweed
+    :coral(was) => {
+      year = was.tissue.after_year(summer.water(zone))
+      size = colonies.size_after(was.size, year, zone, seaweed_sides)
+      if size == 0 { return after is :seaweed }
+      after is :coral(now) and now.tag == was.tag and now.size == size and now.tissue == year.tissue
+    }
+  }
+}
+
+// Whether a place has gone through the year that ends with this summer.
+pub spec fn year_passed_at(before: Reef, after: Reef, place: Place, summer: Summer) -> Bool {
+  is_year_older(
+    before.at(place),
+    after.at(place),
+    summer,
+    place.zone(),
+    before.seaweed_beside(place),
+  )
+}
+
 // Takes one patch through a year. `roll` is a random number below 100.
 fn Reef.pass_year_at(edit self, place: Place, summer: Summer, seaweed_sides: Size, roll: Int) {
-  claim follows_own_algae((old self).at(place), @at(place), summer, place)
+  claim is_year_older((old self).at(place), @at(place), summer, place.zone(), seaweed_sides)
   claim same_elsewhere(old self, self, place)
 
   edit patch = @patches[place.index()]
@@ -166,30 +215,17 @@ fn Reef.pass_year_at(edit self, place: Place, summer: Summer, seaweed_sides: Siz
   }
 }
 
-// A colony that's on a patch after a year is the one that was there before. Its algae follow from
-// its own tissue and its zone's water, whatever its size, its neighbors and the dice were.
-spec fn follows_own_algae(before: Patch, after: Patch, summer: Summer, place: Place) -> Bool {
-  if after is :coral(now) {
-    before is :coral(was)
-      and now.tag == was.tag
-      and now.tissue == was.tissue.after_year(summer.water(place.zone())).tissue
-  } else {
-    true
-  }
-}
-
 // Takes the reef through the year that ends with this summer.
 pub fn Reef.pass_year(edit self, summer: Summer, edit rng: random.Rng) {
-  claim every place: Place {
-    follows_own_algae((old self).at(place), @at(place), summer, place)
-  }
+  claim every place: Place { year_passed_at(old self, self, place, summer) }
+  claim @tub == old @tub
 
   // Seaweed is counted first, so that what grows this year doesn't also spread this year.
   seaweed_sides = places.all().map(place => @seaweed_sides(place))
   for index in 0..patch_count {
     invariant every place: Place {
       if place.index() < index {
-        follows_own_algae((old self).at(place), @at(place), summer, place)
+        year_passed_at(old self, self, place, summer)
       } else {
         @at(place) == (old self).at(place)
       }

@@ -63,3 +63,14 @@ test "seaweed mostly spreads from seaweed, and never onto sand or a living colon
 
   expect 120 <= beside <= 180 and 15 <= apart <= 45
 }
+
+test "a colony lives on at the smallest size" {
+  var reef = small_reef(), rng = random.new(1)
+  (size, growth) = each((2, 2), (3, 3))
+  reef.cut(at("D1"), size, 1)
+  reef.plant(at("B1"), 1)
+  reef.pass_year(mild, edit rng)
+
+  // It loses 3 to the seaweed at C1.
+  expect reef.at(at("B1")).coral_size() == size + growth - 3 and reef.losses.is_empty()
+}
