@@ -51,10 +51,24 @@ table takes_dive(order: Order) -> Bool {
   :plant(_) or :drop or :next => false
 }
 
+// The orders that the rules allow. A player is never stuck: the tub can always be emptied, and then
+// the summer can pass.
+spec fn Game.allows(self, order: Order) -> Bool {
+  if @summers_passed == 20 { return false }
+  match order {
+    :cut(place, size) =>
+      @dives_left > 0 and @reef.at(place) is :coral(parent) and size < parent.size
+    :plant(place) => not @reef.tub.is_empty() and @reef.at(place) is :rock
+    :clear(place) => @dives_left > 0 and @reef.at(place) is :seaweed
+    :drop => not @reef.tub.is_empty()
+    :next => @reef.tub.is_empty()
+  }
+}
+
 // This is the only way to change a game.
 pub fn Game.obey(edit self, order: Order) {
+  claim succeeds == (old self).allows(order)
   claim if fails { identical(self, old self) }
-  claim if old @summers_passed == 20 { fails }
   claim if succeeds {
     match order {
       :next => @summers_passed == old @summers_passed + 1 and @dives_left == 5
@@ -65,12 +79,19 @@ pub fn Game.obey(edit self, order: Order) {
 
   claim if order is not :next { @summers_passed == old @summers_passed }
 
-  // A player is never stuck: the tub can always be emptied, and then the summer can pass.
-  claim if old @summers_passed < 20 {
-    if (old @reef.tub).is_empty() {
-      if order is :next { succeeds }
-    } else if order is :drop {
-      succeeds
+  // Nothing that the player does changes the weather, past or to come.
+  claim @summers == old @summers
+
+  // The reef changes just as ordered. A year's heat is that of the summer that's then reported.
+  claim if succeeds {
+    match order {
+      :cut(place, size) => reefs.was_cut(old @reef, @reef, place, size)
+      :plant(place) => reefs.was_planted(old @reef, @reef, place)
+      :clear(place) => reefs.was_cleared(old @reef, @reef, place)
+      :drop => reefs.was_dropped(old @reef, @reef)
+      :next => @reef.tub.is_empty()
+        and @past_summers().last() is some(reported)
+        and every place: Place { reefs.year_passed_at(old @reef, @reef, place, reported) }
     }
   }
 

@@ -64,23 +64,25 @@ spec fn same_elsewhere(before: Reef, after: Reef, place: Place) -> Bool {
   }
 }
 
+// The tub has gained a fragment of this size with its parent's algae, and the parent has lost just
+// that much.
+pub spec fn was_cut(before: Reef, after: Reef, place: Place, size: CoralSize) -> Bool {
+  before.at(place) is :coral(parent)
+    and after.at(place) is :coral(rest)
+    and after.tub.last() is some(fragment)
+    and after.tub == before.tub + [fragment]
+    and fragment.size == size
+    and rest.size == parent.size - fragment.size
+    and fragment.tissue == parent.tissue
+    and rest.tissue == parent.tissue
+    and rest.tag == parent.tag
+    and same_elsewhere(before, after, place)
+}
+
 // Cuts a fragment off the colony at a place, and puts it in the tub.
 pub fn Reef.cut(edit self, place: Place, size: CoralSize, summer: Int) {
   claim succeeds == ((old self).at(place) is :coral(parent) and size < parent.size)
-  claim if fails { self == old self }
-  claim if succeeds {
-    (old self).at(place) is :coral(before)
-      and @at(place) is :coral(after)
-      and @tub.last() is some(fragment)
-      and @tub == old @tub + [fragment]
-      and fragment.size == size
-      and after.size == before.size - fragment.size
-      and fragment.tissue == before.tissue
-      and after.tissue == before.tissue
-      and after.tag == before.tag
-  }
-
-  claim same_elsewhere(old self, self, place)
+  claim if succeeds { was_cut(old self, self, place, size) } else { self == old self }
   claim @total_coral() == (old self).total_coral()
 
   if edit @patches[place.index()] is :coral(parent) {
@@ -92,20 +94,21 @@ pub fn Reef.cut(edit self, place: Place, size: CoralSize, summer: Int) {
   }
 }
 
+// The tub's oldest fragment has moved to this place, with its size and its algae.
+pub spec fn was_planted(before: Reef, after: Reef, place: Place) -> Bool {
+  before.tub.first() is some(fragment)
+    and after.at(place) is :coral(planted)
+    and planted.tag == fragment.tag
+    and planted.size == fragment.size
+    and planted.tissue == fragment.tissue
+    and after.tub == before.tub[1..]
+    and same_elsewhere(before, after, place)
+}
+
 // Plants the fragment that has been in the tub longest.
 pub fn Reef.plant(edit self, place: Place, summer: Int) {
   claim succeeds == ((old self).at(place) is :rock and not (old @tub).is_empty())
-  claim if fails { self == old self }
-  claim if succeeds {
-    (old @tub).first() is some(fragment)
-      and @at(place) is :coral(planted)
-      and planted.tag == fragment.tag
-      and planted.size == fragment.size
-      and planted.tissue == fragment.tissue
-      and @tub == (old @tub)[1..]
-  }
-
-  claim same_elsewhere(old self, self, place)
+  claim if succeeds { was_planted(old self, self, place) } else { self == old self }
   claim @total_coral() == (old self).total_coral()
 
   if @tub.is_empty() { fail Refusal.empty_tub }
@@ -121,21 +124,27 @@ pub fn Reef.plant(edit self, place: Place, summer: Int) {
   @patches[place.index()] = :coral(fragment)
 }
 
+pub spec fn was_cleared(before: Reef, after: Reef, place: Place) -> Bool {
+  after.at(place) is :rock and same_elsewhere(before, after, place) and after.tub == before.tub
+}
+
 pub fn Reef.clear(edit self, place: Place) {
   claim succeeds == ((old self).at(place) is :seaweed)
-  claim if succeeds { @at(place) is :rock } else { self == old self }
-  claim same_elsewhere(old self, self, place) and @tub == old @tub
+  claim if succeeds { was_cleared(old self, self, place) } else { self == old self }
   claim @total_coral() == (old self).total_coral()
 
   if @at(place) is not :seaweed { fail Refusal.no_seaweed(place) }
   @patches[place.index()] = :rock
 }
 
+pub spec fn was_dropped(before: Reef, after: Reef) -> Bool {
+  not before.tub.is_empty() and after.tub == before.tub[1..] and after.patches == before.patches
+}
+
 // Gives up the fragment that has been in the tub longest.
 pub fn Reef.drop_fragment(edit self, summer: Int) {
   claim succeeds == not (old @tub).is_empty()
-  claim if succeeds { @tub == (old @tub)[1..] } else { self == old self }
-  claim @patches == old @patches
+  claim if succeeds { was_dropped(old self, self) } else { self == old self }
 
   if @tub.is_empty() { fail Refusal.empty_tub }
   var colony = @tub.remove(0)

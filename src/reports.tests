@@ -1,4 +1,5 @@
 import random
+import ./places
 import ./samples { at, mild, scorching, small_reef }
 
 expect heat_text(0) == "0.0" and heat_text(135) == "13.5"
@@ -33,5 +34,19 @@ test "every season has a map, and then a forecast or the verdict" {
     expect report.starts_with("=== Summer {number} ===") and report.contains(maps.draw(game.reef))
     expect report.contains("forecast for summer {number + 1} of 20") == (number < 20)
     expect report.ends_with(if number < 20 { "5 dives left." } else { "where the reef was." })
+  }
+}
+
+test "the heat that's reported is the heat that each colony felt" (seed: u64) {
+  var game = Game.new(seed)
+  while not game.is_over() {
+    game.obey(:next)
+    zone_lines = season(game).lines()[2..5].map(line => "{line}")
+    for place in places.all() {
+      :coral(colony) = game.reef.at(place) else continue
+      felt = colony.last_survey() else panic("it wasn't surveyed")
+      words = zone_lines[Int(place.zone())].words().list()
+      expect words[0] == place.zone().name and words[1] == heat_text(felt.peak_heat)
+    }
   }
 }
