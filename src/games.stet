@@ -25,6 +25,7 @@ pub type Game {
   summers: List<Summer>,  // This is private, so that nothing can show the weather to come.
   rng: random.Rng,
 } where summers.size == last_summer
+  claim weather.is_fair(@summers)
 
 pub fn Game.new(seed: u64) -> Game {
   claim result.summers_passed == 0 and result.dives_left == 5
@@ -37,10 +38,19 @@ pub fn Game.new(seed: u64) -> Game {
 
 pub fn Game.is_over(self) -> Bool { @summers_passed == last_summer }
 
-pub fn Game.past_summers(self) -> [Summer] { @summers[..@summers_passed] }
+pub fn Game.past_summers(self) -> [Summer] {
+  claim result.size == @summers_passed and result.is_prefix_of(@summers)
+
+  @summers[..@summers_passed]
+}
 
 // The coming summer as it's forecast, or none when the game is over.
 pub fn Game.forecast(self) -> Summer? {
+  claim (result is none) == (@summers_passed == 20)
+  claim if result is some(told) {
+    told.number == @summers_passed + 1 and -3 <= told.peak - @summers[@summers_passed].peak <= 3
+  }
+
   summer = try @summers.get(@summers_passed)
   Summer { ..summer, peak: summer.forecast }
 }

@@ -26,19 +26,72 @@ const stretch = 5
 // The player gets one ordinary summer to learn from.
 const earliest_heatwave = 2
 
+// A heatwave is told by its heat: more than 0.2 degrees above the warming trend.
+spec fn Summer.is_heatwave(self) -> Bool { @peak > 6 + @number * 2 / 5 + 2 }
+
+spec fn Summer.is_well_forecast(self) -> Bool { -3 <= @forecast - @peak <= 3 }
+
+// How many of the five summers from this index on are heatwaves.
+spec fn heatwaves_from(summers: [Summer], start: Int) -> Int {
+  if not 0 <= start <= summers.size - 5 { return 0 }
+  summers[start..start + 5].count(summer => summer.is_heatwave())
+}
+
+// The rules for a whole game's weather.
+pub spec fn is_fair(summers: [Summer]) -> Bool {
+  summers.size == 20
+    and every at, summer in summers { summer.number == at + 1 and summer.is_well_forecast() }
+    and every part in 0..4 { heatwaves_from(summers, 5 * part) == 1 }
+    and not summers[0].is_heatwave()
+    and not summers[19].is_heatwave()
+    and every at in 1..20 {
+      not (summers[at - 1].is_heatwave() and summers[at].is_heatwave())
+    }
+}
+
 pub fn draw_summers(edit rng: random.Rng) -> List<Summer> {
+  claim is_fair(result)
+
   var summers = List<Summer>()
   for first in 1..=last_summer by stretch {
-    heatwave = rng.between(max(first, earliest_heatwave), first + stretch - 2)
-    for number in first..first + stretch {
-      summers.push(draw_summer(number, number == heatwave, edit rng))
-    }
+    invariant summers.size == first - 1
+    invariant every at, summer in summers { summer.suits(at + 1) }
+    invariant every part in 0..summers.size / 5 { heatwaves_from(summers, 5 * part) == 1 }
+
+    summers += draw_stretch(first, edit rng)
+  }
+
+  summers
+}
+
+// Whether a summer may stand as the one with this number.
+spec fn Summer.suits(self, number: Int) -> Bool {
+  must_be_ordinary = number == 1 or number % 5 == 0
+  @number == number and @is_well_forecast() and not (must_be_ordinary and @is_heatwave())
+}
+
+fn draw_stretch(first: SummerNumber, edit rng: random.Rng) -> List<Summer> {
+  require first % stretch == 1
+  claim result.size == 5 and result.count(summer => summer.is_heatwave()) == 1
+  claim every at, summer in result { summer.suits(first + at) }
+
+  heatwave = rng.between(max(first, earliest_heatwave), first + stretch - 2)
+  var summers = List<Summer>()
+  for number in first..first + stretch {
+    invariant summers.size == number - first
+    invariant every at, summer in summers { summer.suits(first + at) }
+    invariant summers.count(summer => summer.is_heatwave()) == if heatwave < number { 1 } else { 0 }
+
+    summers.push(draw_summer(number, number == heatwave, edit rng))
   }
 
   summers
 }
 
 fn draw_summer(number: SummerNumber, has_heatwave: Bool, edit rng: random.Rng) -> Summer {
+  claim result.number == number and result.is_heatwave() == has_heatwave
+  claim result.is_well_forecast()
+
   usual = 6 + number * 2 / 5
   peak = usual + if has_heatwave { rng.between(8, 12) } else { rng.between(-3, 2) }
   Summer { number, peak, forecast: peak + rng.between(-forecast_error, forecast_error) }

@@ -21,3 +21,19 @@ test "neither the first summer nor the last is a heatwave" (seed: u64) {
   expect summers[1..5].any(summer => summer.peak >= summers[0].peak + 4)
   expect summers[15..19].any(summer => summer.peak >= summers[19].peak + 4)
 }
+
+test "over many games, the weather takes every value that it may, and no other" {
+  var rng = random.new(1), heatwaves = Set<Int>(), swings = Set<Int>(), errors = Set<Int>()
+  for _ in 0..200 {
+    for summer in draw_summers(edit rng) {
+      swing = summer.peak - (6 + summer.number * 2 / 5)
+      if swing > 2 { heatwaves.add(summer.number) }
+      swings.add(swing)
+      errors.add(summer.forecast - summer.peak)
+    }
+  }
+
+  expect heatwaves.keys().sorted() == [2, 3, 4, 6, 7, 8, 9, 11, 12, 13, 14, 16, 17, 18, 19]
+  expect swings.keys().sorted() == [-3, -2, -1, 0, 1, 2, 8, 9, 10, 11, 12]
+  expect errors.keys().sorted() == [-3, -2, -1, 0, 1, 2, 3]
+}
