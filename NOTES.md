@@ -3,6 +3,7 @@
 ## Open questions
 - The spec doesn't say what a season is. Here it's one turn: the team dives, the cool months pass, and then a summer does. The map shows the reef at that summer's end, when bleaching is at its worst.
 - The spec doesn't say when a reef counts as restored. Here it goes by how much of the rock is under living coral after the last summer.
+- Should one kind of algae be enough to win? The spec doesn't say, and today it is: a team that cuts only gold, or only rust, can reach the goal. The balance is left as it is for now.
 
 ## Rules that must always hold
 1. A fragment starts with its parent's mix of algae.

@@ -31,6 +31,8 @@ Leave out `--seed` for a new reef and new weather. With seed 1, a first turn cou
 
 ## What's only tested
 
-Hardier algae filling a bleached coral, how heat builds and fades, growth, starvation, seaweed and weather are tested. So are reading commands and all that's printed, including the map and the histories. Simple teams play whole games to test the balance: matching algae to depth can reach the goal, while planting only gold or only rust didn't on any seed tried.
+Hardier algae filling a bleached coral, how heat builds and fades, growth, starvation, seaweed and weather are tested. So are reading commands and all that's printed, including the map and the histories.
+
+Scripted teams play whole games to test the balance. A simple team reaches the goal on some seeds by matching algae to depth, and falls short with only gold or only rust. But matching isn't needed to win: on the seeds 0 to 39, a more careful team reaches the goal 15 times by cutting only gold colonies, and 9 times by cutting only rust. Better play can beat those figures.
 
 The ranges of numbers, such as a mix never overfilling its coral, are checked at run time wherever the compiler doesn't prove them. It isn't proved that the game never panics.

@@ -1,4 +1,5 @@
-// Whole games by simple teams, to check that understanding the algae is what wins.
+// Whole games by scripted teams. They show what these teams reach on these seeds, and set no limit
+// on what a better team could.
 import ./algae { Kind }
 import ./games { Game }
 import ./places { Place, Zone }
@@ -14,10 +15,10 @@ table wanted(team: Team, zone: Zone) -> Kind {
   :matching           | :slope => :gold
 }
 
-fn largest_parent(game: Game, kind: Kind) -> Place? {
+fn largest_parent(game: Game, kind: Kind, min_size: Int) -> Place? {
   parents = places.all().filter(place => {
     game.reef.at(place) is :coral(colony)
-      and colony.size >= 18
+      and colony.size >= min_size
       and colony.tissue.mix.dominant() == kind
   })
 
@@ -35,7 +36,7 @@ fn dive(edit game: Game, team: Team) -> Bool {
   if not (worst is some(weed) and coral_sides(game, weed) > 0) {
     for place in places.all() {
       if game.reef.at(place) is not :rock { continue }
-      parent = largest_parent(game, wanted(team, place.zone())) else continue
+      parent = largest_parent(game, wanted(team, place.zone()), min_size: 18) else continue
       game.obey(:cut(parent, 10))
       game.obey(:plant(place))
       return true
@@ -60,10 +61,53 @@ fn covers(team: Team) -> List<Int> { List.filled_by(20, seed => final_cover(team
 
 test "a reef that's left alone stays ruined" { expect covers(:idle).all(cover => cover < 15) }
 
-test "matching algae to depth can restore the reef, and one kind alone can't" {
+test "a simple team can win by matching algae to depth, and falls short with one kind" {
   matching = covers(:matching)
   one_kind = covers(each(:only_gold, :only_rust))
   expect matching.count(cover => cover >= games.goal_cover) >= 5
   expect one_kind.all(cover => cover < games.goal_cover)
   expect matching.sum() > one_kind.sum() * 5 / 4
+}
+
+fn seaweed_sides(game: Game, place: Place) -> Int {
+  place.neighbors().count(neighbor => game.reef.at(neighbor) is :seaweed)
+}
+
+// A careful team cuts only one kind, plants away from seaweed, and clears first only where seaweed
+// touches two colonies. `fragment_size` is given the parent's size. Returns false if idle.
+fn careful_dive(edit game: Game, kind: Kind, fragment_size: fn(Int) -> Int) -> Bool {
+  seaweed = places.all().filter(place => game.reef.at(place) is :seaweed)
+  worst = seaweed.max_by(place => coral_sides(game, place))
+  rock = places.all().filter(place => game.reef.at(place) is :rock)
+  if not (worst is some(weed) and coral_sides(game, weed) >= 2)
+      and rock.min_by(place => seaweed_sides(game, place)) is some(site)
+      and largest_parent(game, kind, min_size: 4) is some(parent) {
+    game.obey(:cut(parent, fragment_size(game.reef.at(parent).coral_size())))
+    game.obey(:plant(site))
+    return true
+  }
+
+  game.obey(:clear(worst else return false))
+  true
+}
+
+fn careful_cover(seed: u64, kind: Kind, fragment_size: fn(Int) -> Int) -> Int {
+  var game = Game.new(seed)
+  while not game.is_over() {
+    while game.dives_left > 0 and careful_dive(edit game, kind, fragment_size) {}
+    game.obey(:next)
+  }
+
+  game.reef.cover()
+}
+
+fn careful_wins(kind: Kind, fragment_size: fn(Int) -> Int) -> Int {
+  reached = List.filled_by(40, seed => careful_cover(u64(seed), kind, fragment_size))
+  reached.count(cover => cover >= games.goal_cover)
+}
+
+// This records the balance as it is, which README.md reports. It isn't a rule of the game.
+test "a careful team can restore the reef by cutting only gold, or only rust" {
+  expect careful_wins(:gold, size => size / 2) == 15
+  expect careful_wins(:rust, _ => 3) == 9
 }
