@@ -56,6 +56,9 @@ pub fn Mix.dominant(self) -> Kind {
 }
 
 pub fn Mix.condition(self) -> Condition {
+  claim (result is :bleached) == (100 * (@gold + @tan + @rust) < 35 * capacity)
+  claim (result is :healthy) == (100 * (@gold + @tan + @rust) >= 70 * capacity)
+
   match @total() * 100 / capacity {
     0..=34 => :bleached
     35..=69 => :pale
@@ -84,6 +87,7 @@ claim every kind: Kind, less: Heat, more: Heat {
 
 fn Mix.survivors(self, kind: Kind, heat: Heat) -> Share {
   claim result <= @share(kind)
+  claim if heat <= kind.tolerance { result == @share(kind) * 98 / 100 }
 
   @share(kind) * (100 - kind.loss(heat)) / 100
 }
@@ -97,6 +101,9 @@ fn Mix.offspring(self, kind: Kind, heat: Heat) -> Share {
   claim 3 * result <= capacity - @total()
   claim if heat > kind.tolerance { result == 0 }
 
+  // With this much room, even rust adds more than the weekly turnover takes.
+  claim if heat <= kind.tolerance and @total() < 7000 { 25 * result > @share(kind) + 25 }
+
   if heat > kind.tolerance { return 0 }
   room = capacity - @total()
   min(@share(kind) * kind.vigor * room / (100 * capacity) + weekly_drift, room / 3)
@@ -108,6 +115,31 @@ fn Mix.regrown(self, heat: Heat) -> Mix {
     tan: @tan + @offspring(:tan, heat),
     rust: @rust + @offspring(:rust, heat),
   }
+}
+
+proof fn heat_leaves_fewer(mix: Mix, kind: Kind, less: Heat, more: Heat) {
+  require less <= more
+  claim mix.survivors(kind, more) <= mix.survivors(kind, less)
+}
+
+proof fn room_adds_offspring(crowded: Mix, roomy: Mix, kind: Kind, less: Heat, more: Heat) {
+  require less <= more <= kind.tolerance
+  require roomy.share(kind) == crowded.share(kind) and roomy.total() <= crowded.total()
+  claim crowded.offspring(kind, less) <= roomy.offspring(kind, more)
+
+  spec rate = roomy.share(kind) * kind.vigor
+  prove rate * (capacity - crowded.total()) <= rate * (capacity - roomy.total())
+}
+
+// What heat drives out leaves room, so more heat never sets back a kind that still bears it.
+pub proof fn heat_favors_the_hardy(mix: Mix, kind: Kind, less: Heat, more: Heat) {
+  require less <= more <= kind.tolerance
+  claim mix.thinned(less).regrown(less).share(kind) <= mix.thinned(more).regrown(more).share(kind)
+
+  heat_leaves_fewer(mix, :gold, less, more)
+  heat_leaves_fewer(mix, :tan, less, more)
+  heat_leaves_fewer(mix, :rust, less, more)
+  room_adds_offspring(mix.thinned(less), mix.thinned(more), kind, less, more)
 }
 
 // All that decides whether a coral bleaches: its own algae, and the heat that it has been through.
@@ -128,6 +160,16 @@ fn Tissue.after_week(self, warmth: Warmth) -> Tissue {
   claim if @mix.condition() is :healthy and result.heat <= Kind.gold.tolerance {
     result.mix.condition() is :healthy
   }
+
+  // In a pale or white coral, every kind that bears the week's heat multiplies.
+  claim every kind: Kind {
+    if @mix.condition() is not :healthy and result.heat <= kind.tolerance {
+      result.mix.share(kind) > @mix.share(kind)
+    }
+  }
+
+  // A coral feels all of this week's warmth, and less of its earlier heat each week.
+  claim warmth <= result.heat <= warmth + max(@heat - 1, 0)
 
   heat = heat_after_week(@heat, warmth)
   Tissue { mix: @mix.thinned(heat).regrown(heat), heat }

@@ -54,3 +54,32 @@ test "even an empty coral takes up algae again" {
 test "a fresh coral feels the water's most heat" (warmth: Warmth) {
   expect most_heat(year_ending_in(warmth)) == golden.after_year(year_ending_in(warmth)).peak_heat
 }
+
+test "a week, worked by hand" {
+  mix = Mix { gold: 5000, tan: 2000, rust: 1000 }
+  expect mix.food() == 69
+
+  // The heat comes to 70 + 10, which tan just bears. Gold loses 42% and the others 2%, which leaves
+  // 2900, 1960 and 980, and room for 4160.
+  expect Tissue { mix, heat: 80 }.after_week(10)
+    == Tissue { mix: Mix { gold: 2900, tan: 1960 + 171 + 2, rust: 980 + 65 + 2 }, heat: 80 }
+
+  // With no heat each loses 2%, which leaves room for 2160.
+  expect Tissue { mix }.after_week(0).mix
+    == Mix { gold: 4900 + 296 + 2, tan: 1960 + 88 + 2, rust: 980 + 33 + 2 }
+
+  // No week takes more than 60%.
+  expect Tissue { mix, heat: 400 }.after_week(50).mix == Mix { gold: 2000, tan: 800, rust: 400 }
+}
+
+test "a year sums up its 52 weeks" (start: Tissue, water: Water) {
+  var weeks = List<Tissue>()
+  for warmth in water { weeks.push((weeks.last() else start).after_week(warmth)) }
+
+  warm_heats = List.filled_by(52, week => if water[week] > 0 { weeks[week].heat } else { 0 })
+  year = start.after_year(water)
+  expect year.tissue == weeks[51]
+  expect year.food == weeks.sum(week => week.mix.food()) / 52
+  expect year.weeks_bleached == weeks.count(week => week.mix.total() < 3500)
+  expect year.peak_heat == warm_heats.max()
+}
