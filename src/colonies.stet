@@ -106,6 +106,18 @@ pub fn Colony.live_through(edit self, summer: Summer, zone: Zone, seaweed_sides:
   claim result == (new_size > 0)
   claim if result { @size == new_size }
 
+  // The history gains a true record of the year, which the map's growth marks come from too.
+  claim @history.last() is some(entry)
+    and @history == old @history + [entry]
+    and entry.summer == summer.number
+    and entry.event is :surveyed(seen)
+    and seen.size == new_size
+    and seen.growth == new_size - old @size
+    and seen.mix == @tissue.mix
+    and seen.peak_heat == own_year.peak_heat
+    and seen.weeks_bleached == own_year.weeks_bleached
+    and seen.seaweed_sides == seaweed_sides
+
   // Only bleaching or seaweed can kill a colony, however small it is.
   claim if own_year.weeks_bleached == 0 and seaweed_sides == 0 { result }
 

@@ -105,6 +105,9 @@ pub fn Game.obey(edit self, order: Order) {
     }
   }
 
+  // No tag is taken back, so none can be given out twice, and no lost colony is forgotten.
+  claim @reef.last_tag >= old @reef.last_tag and (old @reef.losses).is_prefix_of(@reef.losses)
+
   // Divers never make coral, only lose it when told to, and never unseat a colony.
   claim if order is not :next | :drop { @reef.total_coral() == (old @reef).total_coral() }
   claim if order is not :next {

@@ -64,12 +64,19 @@ fn history(colony: Colony, whereabouts: Str) -> Text {
 }
 
 pub fn of_place(reef: Reef, place: Place) -> Text? {
+  claim (result is not none) == (reef.at(place) is :coral(_))
+
   :coral(colony) = reef.at(place) else return none
   history(colony, "at {place} on the {place.zone().name}")
 }
 
 pub fn of_tag(reef: Reef, tag: Int) -> Text? {
-  for place in places.all() {
+  claim (result is not none) == (1 <= tag <= reef.last_tag)
+
+  proof reefs.given_tags_are_held(reef, tag)
+  for index, place in places.all() {
+    invariant every earlier in 0..index { not reef.patches[earlier].has_tag(tag) }
+
     if reef.at(place) is :coral(colony) and colony.tag == tag { return of_place(reef, place) }
   }
 

@@ -17,6 +17,30 @@ pub type Reef {
   pub readonly losses: List<Loss> = [],
   pub readonly last_tag: Int = 0,
 } where patches.size == patch_count
+  // Each tag that's been given out is on just one colony: on the rock, in the tub, or lost.
+  claim every tag: Int { @holders(tag) == times_given(tag, @last_tag) }
+  claim @last_tag >= 0
+
+spec fn Reef.holders(self, tag: Int) -> Int {
+  @patches.count(patch => patch.has_tag(tag))
+    + @tub.count(fragment => fragment.tag == tag)
+    + @losses.count(loss => loss.colony.tag == tag)
+}
+
+pub spec fn Patch.has_tag(self, tag: Int) -> Bool { self is :coral(colony) and colony.tag == tag }
+
+spec fn times_given(tag: Int, last_tag: Int) -> Int {
+  if 1 <= tag <= last_tag { 1 } else { 0 }
+}
+
+pub proof fn given_tags_are_held(reef: Reef, tag: Int) {
+  spec is_held = reef.patches.any(patch => patch.has_tag(tag))
+    or reef.tub.any(fragment => fragment.tag == tag)
+    or reef.losses.any(loss => loss.colony.tag == tag)
+  claim is_held == (1 <= tag <= reef.last_tag)
+
+  prove reef.holders(tag) == times_given(tag, reef.last_tag)
+}
 
 pub type Refusal =
   | no_coral(Place)
@@ -35,6 +59,10 @@ pub fn Reef.new(starts: [Start]) -> Reef {
 
   var patches = List<Patch>(), last_tag = 0
   for start in starts {
+    invariant every tag: Int {
+      patches.count(patch => patch.has_tag(tag)) == times_given(tag, last_tag)
+    }
+
     if start is :coral(_, _) { last_tag += 1 }
     patches.push(match start {
       :sand => :sand
@@ -76,6 +104,7 @@ pub spec fn was_cut(before: Reef, after: Reef, place: Place, size: CoralSize) ->
     and fragment.tissue == parent.tissue
     and rest.tissue == parent.tissue
     and rest.tag == parent.tag
+    and fragment.tag == before.last_tag + 1
     and same_elsewhere(before, after, place)
 }
 
