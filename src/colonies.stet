@@ -1,5 +1,5 @@
 // One coral: how it's cut, how it grows or starves, and what it has been through.
-import ./algae { Heat, Mix, Outcome, Percent, Tissue }
+import ./algae { Heat, Mix, Outcome, Percent, Tissue, Weeks }
 import ./places { Place, Zone }
 import ./weather { Summer }
 
@@ -22,8 +22,8 @@ pub data Survey {
   growth: Int,
   mix: Mix,
   peak_heat: Heat,
-  weeks_bleached: Int,
-  seaweed_sides: Int,
+  weeks_bleached: Weeks,
+  seaweed_sides: Size,
 }
 
 pub type Event =

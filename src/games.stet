@@ -136,6 +136,8 @@ pub fn Game.obey(edit self, order: Order) {
 }
 
 fn Game.pass_summer(edit self, summer: Summer) {
+  require not @is_over()
+
   if not @reef.tub.is_empty() { fail Refusal.fragments_waiting }
   @reef.pass_year(summer, edit @rng)
   @summers_passed += 1

@@ -1,6 +1,8 @@
 // reef [--seed N]
 //
 // Plays one game, reading a line at a time until the player quits or the input ends.
+must only panic explicitly  // Games aren't saved, so a crash would lose one.
+
 import cli
 import io
 import ./games { Game }

@@ -21,6 +21,9 @@ pub type Reef {
   claim every tag: Int { @holders(tag) == times_given(tag, @last_tag) }
   claim @last_tag >= 0
 
+  // There's always some rock to measure cover by.
+  claim @patches.count(patch => patch is not :sand) > 0
+
 spec fn Reef.holders(self, tag: Int) -> Int {
   @patches.count(patch => patch.has_tag(tag))
     + @tub.count(fragment => fragment.tag == tag)
@@ -55,10 +58,12 @@ pub type Refusal =
 pub type Start = sand | rock | seaweed | coral(size: CoralSize, mix: Mix)
 
 pub fn Reef.new(starts: [Start]) -> Reef {
-  require starts.size == patch_count
+  require starts.size == patch_count, starts.any(start => start is not :sand)
 
   var patches = List<Patch>(), last_tag = 0
-  for start in starts {
+  for index, start in starts {
+    invariant patches.count(patch => patch is not :sand)
+      == starts[..index].count(done => done is not :sand)
     invariant every tag: Int {
       patches.count(patch => patch.has_tag(tag)) == times_given(tag, last_tag)
     }
