@@ -41,3 +41,5 @@ test "the list shows each living colony's mix" {
     "D1   #2    20   1   3  84  RRRRRRRRR.  healthy",
   ]
 }
+
+expect list(Reef.new(List.filled(60, reefs.Start.rock))) == "No coral lives on the reef."

@@ -1,5 +1,6 @@
 import random
-import ./samples { at, mild, scorching, small_reef }
+import ./samples { at, golden, mild, scorching, small_reef }
+import ./seabed
 import ./weather { Summer }
 
 fn first_cells(reef: Reef) -> Text { draw(reef).lines()[1][3..31].trim_end() }
@@ -24,4 +25,44 @@ test "a cell shows color, growth and bleaching" {
   expect first_cells(reef) == "g75++  g18+   ~~~    R23+"
   reef.pass_year(scorching, edit rng)
   expect first_cells(reef) == "W58--  W13-   ~~~    r25+"
+}
+
+test "a healthy coral has a capital letter, a pale one a small one, and a white one W" {
+  letters =
+    Condition.all.map(condition => Kind.all.map(kind => "{letter(condition, kind)}").join(""))
+  expect letters == ["GTR", "gtr", "WWW"]
+}
+
+fn mark_after(growth: Int) -> Text {
+  var colony = Colony.wild(1, 50, golden)
+  colony.record(1, :surveyed(colonies.Survey {
+    size: 50,
+    growth,
+    mix: golden,
+    peak_heat: 0,
+    weeks_bleached: 0,
+    seaweed_sides: 0,
+  }))
+
+  growth_mark(colony)
+}
+
+test mark_after {
+  10  => "++"
+  9   => "+"
+  1   => "+"
+  0   => "="
+  -1  => "-"
+  -9  => "-"
+  -10 => "--"
+}
+
+test "each patch is drawn under its own letter, in its own row" (seed: u64) {
+  var rng = random.new(seed)
+  reef = seabed.draw_reef(edit rng)
+  map = draw(reef)
+  for place in places.all() {
+    start = 3 + 7 * place.column
+    expect map.lines()[1 + place.row][start..start + 7].trim_end() == cell(reef.at(place))
+  }
 }

@@ -50,3 +50,38 @@ test "the heat that's reported is the heat that each colony felt" (seed: u64) {
     }
   }
 }
+
+test "the verdict changes at 20, 45, 70 and 85% cover" {
+  covers = List.filled_by(100, index => index + 1)
+  expect covers.filter(cover => verdict(cover) != verdict(cover - 1)) == [20, 45, 70, 85]
+  expect verdict(85).ends_with("loud with fish.")
+}
+
+test "the forecast that's shown is for the coming summer, and isn't its real heat" {
+  var game = Game.new(1)
+  expect status(game).lines().last_items(6) == [
+    "Coral covers 3% of the rock (goal 70%). Colonies: 6 healthy, 0 pale, 0 bleached.",
+    "Heat forecast for summer 1 of 20:",
+    "  flat   5.6  too hot for gold",
+    "  crest  2.7",
+    "  slope  0.1",
+    "5 dives left.",
+  ]
+  game.obey(:next)
+  expect season(game).lines()[2] == "  flat   5.1  too hot for gold"
+}
+
+test "each season names just the colonies that it killed" (seed: u64) {
+  var game = Game.new(seed)
+  while not game.is_over() {
+    before = copy game.reef
+    game.obey(:next)
+    gone = places.all().filter_map(place => {
+      :coral(colony) = before.at(place) else return none
+      if game.reef.at(place) is :coral(_) { return none }
+      "#{colony.tag} at {place}"
+    })
+
+    expect season(game).lines()[5] == if gone.is_empty() { "" } else { "Died: {gone.join(", ")}." }
+  }
+}

@@ -1,5 +1,6 @@
 import random
 import ./places { Place }
+import ./samples { at }
 
 // With seed 1, C4 has a gold colony of size 45, A1 and B1 are rock, D1 is seaweed and E1 is sand.
 fn say(line: Str) -> List<Text> {
@@ -26,12 +27,54 @@ test "each refusal says why" {
   expect say("cut c4; cut c4; plant a1 a1").last() == "A colony already grows at A1."
   expect say("cut c4; plant d1").last() == "Seaweed covers D1. Clear it first."
   expect say("cut c4; plant e1").last() == "E1 is sand, and coral needs rock."
+  expect say("cut c4; next").last()
+    == "Fragments can't last a year in the tub. Plant or drop them first."
+  expect say("cut c4 1;".repeat(6))[5]
+    == "The boat has no dives left. Type next to let the summer pass."
+  expect say("history a1") == ["There's no coral at A1."]
+}
+
+test "each mistake says how to mend it" {
+  expect say("swim") == ["That isn't a command. Type help for the list."]
+  expect say("cut k1") == ["A place is a column and a row of the map, from A1 to J6."]
+  expect say("cut c4 0") == ["A size is a whole number from 1 to 100."]
+  expect say("history me") == ["Name a colony by its place, such as C4, or its tag, such as #3."]
+  expect say("plant") == ["Type it like this: plant D2"]
+}
+
+test "looking shows what was asked for, and changes nothing" {
+  var game = Game.new(1)
+  _ = answer(edit game, "n; cut c4")
+  before = copy game
+  for (line, shown) in [
+    (each("list", "l"), histories.list(before.reef)),
+    (each("map", "m"), reports.status(before)),
+    (each("help", "?", "help cut"), help.instructions()),
+    (each("history c4", "h #3"), histories.of_tag(before.reef, 3) else panic("#3 is at C4")),
+  ] {
+    expect answer(edit game, line) == Reply { texts: [shown] }
+  }
+
+  expect (game.reef, game.summers_passed, game.dives_left) == (before.reef, 1, 4)
 }
 
 test "a slip or a quit stops the rest of its line" {
   var game = Game.new(1)
   _ = answer(edit game, "{each("swim", "cut a1", "quit")}; next")
   expect game.summers_passed == 0
+}
+
+test "what came before a slip stays done, even within one command" {
+  var game = Game.new(1), expected = Game.new(1)
+  _ = answer(edit game, each("clear d1; swim; clear h1", "clear d1 a1 h1; next"))
+  expected.obey(:clear(at("D1")))
+  expect game.reef == expected.reef and game.dives_left == 4
+}
+
+test "the map and the list can still be read after the last summer" {
+  texts = say("{"next;".repeat(20)} map; list")
+  expect texts[20].contains("the boat comes home") and texts[19].ends_with(texts[20])
+  expect texts[21].starts_with("At  Tag")
 }
 
 test "histories can still be read after the last summer" {

@@ -22,5 +22,11 @@ expect_text 'cut from #3'
 } | "$PROGRAM" --seed 1 > out
 expect_text 'Cleared D1. 4 dives left.'
 
+# Input that can't be read, such as a folder, exits with 2.
+code=0
+"$PROGRAM" --seed 1 < . > /dev/null 2> out || code=$?
+[ "$code" = 2 ] || { echo "expected exit code 2 for unreadable input, but got $code"; exit 1; }
+expect_text 'standard input'
+
 "$PROGRAM" --help > out
 expect_text --seed
