@@ -13,6 +13,7 @@ expect Mix { gold: 1500, tan: 1000, rust: 1000 }.condition() == :pale
 expect Mix { gold: 0, tan: 6999, rust: 0 }.condition() == :pale
 expect Mix { gold: 0, tan: 0, rust: 7000 }.condition() == :healthy
 expect Mix { gold: 10, tan: 40, rust: 40 }.dominant() == :tan
+expect Mix { gold: 40, tan: 40, rust: 40 }.dominant() == :gold
 
 test "gold feeds a coral best in cool water" {
   cool = year_ending_in(0)

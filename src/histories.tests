@@ -1,10 +1,23 @@
 import random
-import ./samples { at, mild, scorching, small_reef }
+import ./samples { at, golden, mild, scorching, small_reef }
 import ./weather
 
 expect mix_bar(Mix { gold: 5000, tan: 2000, rust: 1000 }) == "GGGGGTTR.."
 
 test "every bar has the same width" (mix: Mix) { expect mix_bar(mix).size == 10 }
+
+test "even one white week is noted" {
+  seen = Survey {
+    size: 9,
+    growth: -1,
+    mix: golden,
+    peak_heat: 0,
+    weeks_bleached: 1,
+    seaweed_sides: 0,
+  }
+
+  expect survey_notes(seen) == "healthy, starved 1 wk"
+}
 
 test "a fragment's history runs from its cutting to its death" {
   var reef = small_reef(), rng = random.new(1)

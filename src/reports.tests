@@ -85,3 +85,8 @@ test "each season names just the colonies that it killed" (seed: u64) {
     expect season(game).lines()[5] == if gone.is_empty() { "" } else { "Died: {gone.join(", ")}." }
   }
 }
+
+test "heat that a kind just bears isn't called too hot for it" {
+  expect heat_by_zone(Summer { ..mild, peak: 29 }).lines()[1]
+    == "  crest 13.0  too hot for gold, tan"
+}

@@ -71,6 +71,28 @@ test "what came before a slip stays done, even within one command" {
   expect game.reef == expected.reef and game.dives_left == 4
 }
 
+test "histories date each dive by the summer that follows it" {
+  texts = say("clear b4 d4 c5 c3; n; cut c4 15; cut c4 5; plant d6; drop; n; h 3; h 7; h 8")
+  expect texts.last_items(3).join("\n") == """
+    Colony #3, at C4 on the crest
+    Summer  Size  Heat  G%  T%  R%  Algae
+         0    45        87   4   1  GGGGGGGGG.  found growing wild
+         1    64   2.2  89   4   1  GGGGGGGGG.  healthy
+         2    49                                15 cut off as #7
+         2    44                                5 cut off as #8
+         2    63   1.9  89   3   1  GGGGGGGGG.  healthy
+    Colony #7, at D6 on the slope
+    Summer  Size  Heat  G%  T%  R%  Algae
+         2    15        89   4   1  GGGGGGGGG.  cut from #3
+         2                                      planted at D6
+         2    23   0.0  89   3   1  GGGGGGGGG.  healthy
+    Colony #8, never planted
+    Summer  Size  Heat  G%  T%  R%  Algae
+         2     5        89   4   1  GGGGGGGGG.  cut from #3
+         2                                      dropped overboard
+    """
+}
+
 test "the map and the list can still be read after the last summer" {
   texts = say("{"next;".repeat(20)} map; list")
   expect texts[20].contains("the boat comes home") and texts[19].ends_with(texts[20])
