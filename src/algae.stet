@@ -136,9 +136,13 @@ pub proof fn heat_favors_the_hardy(mix: Mix, kind: Kind, less: Heat, more: Heat)
   require less <= more <= kind.tolerance
   claim mix.thinned(less).regrown(less).share(kind) <= mix.thinned(more).regrown(more).share(kind)
 
-  heat_leaves_fewer(mix, :gold, less, more)
-  heat_leaves_fewer(mix, :tan, less, more)
-  heat_leaves_fewer(mix, :rust, less, more)
+  // The hotter week leaves no more of any kind, and so at least as much room.
+  prove mix.thinned(more).total() <= mix.thinned(less).total() by {
+    heat_leaves_fewer(mix, :gold, less, more)
+    heat_leaves_fewer(mix, :tan, less, more)
+    heat_leaves_fewer(mix, :rust, less, more)
+  }
+
   room_adds_offspring(mix.thinned(less), mix.thinned(more), kind, less, more)
 }
 
@@ -202,7 +206,6 @@ pub fn Tissue.after_year(self, water: Water) -> Outcome {
 
   var tissue = self, food = 0, peak_heat: Heat = 0, weeks_bleached = 0
   for week, warmth in water {
-    invariant 0 <= weeks_bleached <= week
     invariant if weeks_bleached == 0 { food >= 16 * week }
 
     tissue = tissue.after_week(warmth)

@@ -74,9 +74,7 @@ pub fn of_tag(reef: Reef, tag: Int) -> Text? {
   claim (result is not none) == (1 <= tag <= reef.last_tag)
 
   proof reefs.given_tags_are_held(reef, tag)
-  for index, place in places.all() {
-    invariant every earlier in 0..index { not reef.patches[earlier].has_tag(tag) }
-
+  for place in places.all() {
     if reef.at(place) is :coral(colony) and colony.tag == tag { return of_place(reef, place) }
   }
 

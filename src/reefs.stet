@@ -64,9 +64,6 @@ pub fn Reef.new(starts: [Start]) -> Reef {
   for index, start in starts {
     invariant patches.count(patch => patch is not :sand)
       == starts[..index].count(done => done is not :sand)
-    invariant every tag: Int {
-      patches.count(patch => patch.has_tag(tag)) == times_given(tag, last_tag)
-    }
 
     if start is :coral(_, _) { last_tag += 1 }
     patches.push(match start {
