@@ -20,8 +20,9 @@
 - A fragment can be any size that leaves some of its parent, and is 10 by default. It carries its parent's recent heat too.
 - Fragments wait in the tub, and leave it oldest first. A summer can't pass until they're all planted or dropped.
 - A coral is pale when algae fill less than 70% of it, and white below 35%. Each white week starves away 7% of it, and those weeks can run on into the next year. White coral counts as cover while it lives.
+- Growth stops at the patch's edge before a year's losses, so a full colony can't outgrow them. A colony dies only when they bring its size to 0.
 - Seaweed spreads over bare rock and takes a dead colony's patch. It costs each colony that shares an edge with it 3 a year.
-- Each five summers have one heatwave. It's never the game's first summer or its last, and two never come in a row. A forecast is within 0.3 degrees of the real peak.
+- Summers 1 to 5, 6 to 10, 11 to 15 and 16 to 20 each have one heatwave. It's never the game's first summer or its last, and two never come in a row. A forecast is within 0.3 degrees of the real peak.
 - Every colony has a tag that's never reused, which finds its history even after it has died or been dropped.
 - A mistyped command or a refused order stops the rest of its line. What came before it stays done.
 - After the last summer, the map, the list and the histories can still be read. `quit` or the end of the input exits with 0, and a bad option or unreadable input with 2.

@@ -22,17 +22,33 @@ Leave out `--seed` for a new reef and new weather. With seed 1, a first turn cou
 
 ## What's proved
 
-- A fragment starts with its parent's mix of algae, and still has it when it's planted. The parent shrinks by exactly the fragment's size.
-- Cutting, planting and clearing never change the total amount of coral.
+These hold for every order that's given to `Game.obey`, which is the only way to change a game:
+
+- A fragment has the size that was ordered, and its parent's mix of algae and recent heat. It still has them when it's planted. The parent shrinks by exactly the fragment's size.
+- Cutting, planting and clearing change no other patch, and never change the total amount of coral.
 - A patch has room for one colony, by its type. Planting works only on bare rock, and no dive removes or replaces a colony.
-- A surviving colony's algae after a year follow from its own mix, its own recent heat and its zone's water alone.
-- A kind of algae that feeds coral better bears less heat. A week that's too hot for a kind always drives some of it out, and a week that every kind bears never pales a healthy coral.
-- A game has at most twenty summers, with at most five dives before each. A refused order changes nothing, and the way to the next summer is never barred.
+- A colony's algae after a year follow from its own mix, its own recent heat and its zone's water alone. That water is from the real summer, which the game then keeps for its report, and not from the forecast.
+- Its size follows from those algae, its old size, its zone and the seaweed that shared an edge with it when the year began. From the size that it would have reached, each white week takes 7% and each patch of seaweed 3, even if it fills its patch.
+- A colony dies just when its size comes to 0, and seaweed takes its patch. One with no white week and no seaweed beside it never dies. Coral never appears by itself, sand stays sand, and seaweed stays until it's cleared.
+- A game has twenty summers, with at most five dives before each. An order is obeyed exactly when the rules allow it, so the way to the next summer is never barred. A refused order changes nothing.
+
+And these hold of the algae, the weather and the logbook:
+
+- A kind of algae that feeds coral better bears less heat, and with all else equal, more food never leaves a colony smaller.
+- A week that's too hot for a kind always drives some of it out, and a week that every kind bears never pales a healthy coral.
+- In a pale or white coral, every kind that bears the week's heat multiplies. A hotter week never leaves less of a kind that still bears it.
+- Summers 1 to 5, 6 to 10, 11 to 15 and 16 to 20 each have exactly one heatwave. It's never the first summer or the last, and two never come in a row. A forecast peak is within 0.3 degrees of the real one, and no order changes the weather.
+- Each tag that's been given out is on exactly one colony, living or lost, and finds a history. Each year adds a true record of a colony's size, growth and algae to its history.
+- No index, division, overflow or range can fail in the game's own code, so a mix never overfills its coral.
 
 ## What's only tested
 
-Hardier algae filling a bleached coral, how heat builds and fades, growth, starvation, seaweed and weather are tested. So are reading commands and all that's printed, including the map and the histories.
+The proofs start at an order, and stop before any text. Turning a typed line into orders is only tested, and so are the exit codes and all that's printed: the map, the heat in a report, the cover and the verdict. So is that a history shows the right colony, and its cuts and plantings with their dates.
+
+The proofs about a year use the game's own formulas, so beyond the rules above, those are only tested. They are the zone of each row, its water in each week, the rates at which heat fades and algae die and multiply, how 52 weeks add up to a year's food and white weeks, and how much a colony grows on that food. The starting reef, the odds that seaweed spreads, the warming trend, how hot a heatwave is, and that a seed repeats a game are only tested too.
 
 Scripted teams play whole games to test the balance. A simple team reaches the goal on some seeds by matching algae to depth, and falls short with only gold or only rust. But matching isn't needed to win: on the seeds 0 to 39, a more careful team reaches the goal 15 times by cutting only gold colonies, and 9 times by cutting only rust. Better play can beat those figures.
 
-The ranges of numbers, such as a mix never overfilling its coral, are checked at run time wherever the compiler doesn't prove them. It isn't proved that the game never panics.
+## What's checked at run time
+
+The game panics if a zone has no room for a starting colony, or if a season is reported before any summer has passed. No test reaches either, but neither is ruled out by a proof, and nor is a panic inside a library.
