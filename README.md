@@ -39,7 +39,7 @@ And these hold of the algae, the weather and the logbook:
 - In a pale or white coral, every kind that bears the week's heat multiplies. A hotter week never leaves less of a kind that still bears it.
 - Summers 1 to 5, 6 to 10, 11 to 15 and 16 to 20 each have exactly one heatwave. It's never the first summer or the last, and two never come in a row. A forecast peak is within 0.3 degrees of the real one, and no order changes the weather.
 - Each tag that's been given out is on exactly one colony, living or lost, and finds a history. Each year adds a true record of a colony's size, growth and algae to its history.
-- No index, division, overflow or range can fail in the game's own code, so a mix never overfills its coral.
+- No index, division, overflow or range can fail in the game's own code, so a mix never overfills its coral. That leaves out plain counts, such as the next tag, which no game could take past 64 bits.
 
 ## What's only tested
 

@@ -131,8 +131,7 @@ proof fn room_adds_offspring(crowded: Mix, roomy: Mix, kind: Kind, less: Heat, m
   prove rate * (capacity - crowded.total()) <= rate * (capacity - roomy.total())
 }
 
-// What heat drives out leaves room, so more heat never sets back a kind that still bears it.
-pub proof fn heat_favors_the_hardy(mix: Mix, kind: Kind, less: Heat, more: Heat) {
+proof fn heat_favors_the_hardy(mix: Mix, kind: Kind, less: Heat, more: Heat) {
   require less <= more <= kind.tolerance
   claim mix.thinned(less).regrown(less).share(kind) <= mix.thinned(more).regrown(more).share(kind)
 
@@ -177,6 +176,19 @@ fn Tissue.after_week(self, warmth: Warmth) -> Tissue {
 
   heat = heat_after_week(@heat, warmth)
   Tissue { mix: @mix.thinned(heat).regrown(heat), heat }
+}
+
+// What heat drives out leaves room, so a warmer week never sets back a kind that still bears it.
+pub proof fn warmth_favors_the_hardy(tissue: Tissue, kind: Kind, cooler: Warmth, warmer: Warmth) {
+  require cooler <= warmer and tissue.after_week(warmer).heat <= kind.tolerance
+  claim tissue.after_week(cooler).mix.share(kind) <= tissue.after_week(warmer).mix.share(kind)
+
+  heat_favors_the_hardy(
+    tissue.mix,
+    kind,
+    tissue.after_week(cooler).heat,
+    tissue.after_week(warmer).heat,
+  )
 }
 
 pub const weeks_in_year = 52
