@@ -117,11 +117,6 @@ fn Mix.regrown(self, heat: Heat) -> Mix {
   }
 }
 
-proof fn heat_leaves_fewer(mix: Mix, kind: Kind, less: Heat, more: Heat) {
-  require less <= more
-  claim mix.survivors(kind, more) <= mix.survivors(kind, less)
-}
-
 proof fn room_adds_offspring(crowded: Mix, roomy: Mix, kind: Kind, less: Heat, more: Heat) {
   require less <= more <= kind.tolerance
   require roomy.share(kind) == crowded.share(kind) and roomy.total() <= crowded.total()
@@ -136,11 +131,7 @@ proof fn heat_favors_the_hardy(mix: Mix, kind: Kind, less: Heat, more: Heat) {
   claim mix.thinned(less).regrown(less).share(kind) <= mix.thinned(more).regrown(more).share(kind)
 
   // The hotter week leaves no more of any kind, and so at least as much room.
-  prove mix.thinned(more).total() <= mix.thinned(less).total() by {
-    heat_leaves_fewer(mix, :gold, less, more)
-    heat_leaves_fewer(mix, :tan, less, more)
-    heat_leaves_fewer(mix, :rust, less, more)
-  }
+  prove mix.thinned(more).total() <= mix.thinned(less).total()
 
   room_adds_offspring(mix.thinned(less), mix.thinned(more), kind, less, more)
 }
