@@ -64,6 +64,11 @@ test "a slip or a quit stops the rest of its line" {
   expect game.summers_passed == 0
 }
 
+test "a history that finds nothing doesn't let a summer pass" {
+  expect say("history a1; next") == ["There's no coral at A1."]
+  expect say("history #7; next") == ["No colony has the tag #7."]
+}
+
 test "what came before a slip stays done, even within one command" {
   var game = Game.new(1), expected = Game.new(1)
   _ = answer(edit game, each("clear d1; swim; clear h1", "clear d1 a1 h1; next"))
