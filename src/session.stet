@@ -31,6 +31,16 @@ pub fn answer(edit game: Game, line: Str) -> Reply {
 }
 
 fn run(edit game: Game, command: Command, edit reply: Reply) {
+  // Asking to see something fails just when it isn't there, and costs nothing either way.
+  claim match command {
+    :orders(_) => true  // `Game.obey` says when these fail.
+    :history_at(place) => succeeds == ((old game).reef.at(place) is :coral(_))
+    :history_of(tag) => succeeds == (1 <= tag <= (old game).reef.last_tag)
+    :list | :map | :help | :quit => succeeds
+  }
+
+  claim if command is not :orders(_) { identical(game, old game) }
+
   match command {
     :orders(orders) => for order in orders {
       game.obey(order)

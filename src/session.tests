@@ -69,6 +69,22 @@ test "a history that finds nothing doesn't let a summer pass" {
   expect say("history #7; next") == ["No colony has the tag #7."]
 }
 
+test "a line goes on just when its command found what it named" (seed: u64, place: Place) {
+  start = Game.new(seed)
+  patch = start.reef.at(place)
+  tag = place.index() % 10
+  for (command, is_there) in [
+    ("cut {place} 1; drop", patch is :coral(_)),
+    ("clear {place}", patch is :seaweed),
+    ("history {place}", patch is :coral(_)),
+    ("history #{tag}", 1 <= tag <= 6),
+  ] {
+    var game = copy start
+    _ = answer(edit game, "{command}; next")
+    expect game.summers_passed == if is_there { 1 } else { 0 }
+  }
+}
+
 test "what came before a slip stays done, even within one command" {
   var game = Game.new(1), expected = Game.new(1)
   _ = answer(edit game, each("clear d1; swim; clear h1", "clear d1 a1 h1; next"))
