@@ -24,5 +24,5 @@
 - Seaweed spreads over bare rock and takes a dead colony's patch. It costs each colony that shares an edge with it 3 a year.
 - Summers 1 to 5, 6 to 10, 11 to 15 and 16 to 20 each have one heatwave. It's never the game's first summer or its last, and two never come in a row. A forecast is within 0.3 degrees of the real peak.
 - Every colony has a tag that's never reused, which finds its history even after it has died or been dropped.
-- A mistyped command or a refused order stops the rest of its line. What came before it stays done.
+- A mistyped command, a refused order or a history that finds no colony stops the rest of its line. What came before it stays done.
 - After the last summer, the map, the list and the histories can still be read. `quit` or the end of the input exits with 0, and a bad option or unreadable input with 2.

@@ -9,6 +9,8 @@ import ./reports
 
 pub data Reply { texts: List<Text> = [], has_quit: Bool = false }
 
+type UnknownTag { tag: Int }
+
 // A line's commands run in order. The first that can't be done stops the rest, so that a slip
 // earlier in a line never lets a summer pass.
 pub fn answer(edit game: Game, line: Str) -> Reply {
@@ -19,6 +21,7 @@ pub fn answer(edit game: Game, line: Str) -> Reply {
       reply.texts.push(match e {
         Mistake(mistake) => mistake_text(mistake)
         Refusal(refusal) => refusal_text(refusal)
+        UnknownTag { tag } => "No colony has the tag #{tag}."
       })
 
       break
@@ -47,10 +50,12 @@ fn run(edit game: Game, command: Command, edit reply: Reply) {
       reply.texts.push(confirmation(game, order))
     }
     :history_at(place) => {
-      reply.texts.push(histories.of_place(game.reef, place) else "There's no coral at {place}.")
+      reply.texts.push(
+        histories.of_place(game.reef, place) else fail Refusal.reef(:no_coral(place))
+      )
     }
     :history_of(tag) => {
-      reply.texts.push(histories.of_tag(game.reef, tag) else "No colony has the tag #{tag}.")
+      reply.texts.push(histories.of_tag(game.reef, tag) else fail UnknownTag { tag })
     }
     :list => reply.texts.push(histories.list(game.reef))
     :map => reply.texts.push(reports.status(game))
