@@ -1,4 +1,5 @@
 import random
+import tasks
 import ./places { Place }
 import ./samples { at }
 
@@ -146,4 +147,16 @@ test "through a whole game of random orders, every colony is in exactly one plac
   for tag in tags {
     expect answer(edit game, "h {tag}").texts[0].starts_with("Colony #{tag},")
   }
+}
+
+// Plays a line with 2 MB to do it in.
+fn play_in_little_memory(line: Str) {
+  tasks.isolated(limits: tasks.Limits { memory: 2 << 20 }, () => {
+    var game = Game.new(1)
+    _ = answer(edit game, line)
+  })
+}
+
+test "a line that asks for help ten thousand times needs little memory" {
+  play_in_little_memory("?;".repeat(10_000))
 }
