@@ -160,3 +160,9 @@ fn play_in_little_memory(line: Str) {
 test "a line that asks for help ten thousand times needs little memory" {
   play_in_little_memory("?;".repeat(10_000))
 }
+
+// These are all the commands that can succeed without end. The twenty summers limit the others.
+test "no command's answers pile up, however often a line repeats it" {
+  command = each("help", "map", "list", "history c4", "history #3")
+  play_in_little_memory("next; next; {"{command};".repeat(10_000)}")
+}
