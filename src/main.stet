@@ -24,9 +24,7 @@ fn play(seed: u64) {
   var game = Game.new(seed), input = io.stdin()
   Console.print("{help.welcome(seed)}\n\n{reports.status(game)}")
   while input.read_line() is some(line) {
-    reply = session.answer(edit game, line.utf8_lossy())
-    for text in reply.texts { Console.print(text) }
-    if reply.has_quit { return }
+    if not session.answer(edit game, line.utf8_lossy(), text => Console.print(text)) { return }
   }
 }
 

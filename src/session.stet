@@ -7,18 +7,16 @@ import ./histories
 import ./reefs
 import ./reports
 
-pub data Reply { texts: List<Text> = [], has_quit: Bool = false }
-
 type UnknownTag { tag: Int }
 
 // A line's commands run in order. The first that can't be done stops the rest, so that a slip
-// earlier in a line never lets a summer pass.
-pub fn answer(edit game: Game, line: Str) -> Reply {
-  var reply = Reply {}
+// earlier in a line never lets a summer pass. Each answer goes to `say` as soon as it's made, since
+// a line can ask for any number of them. Returns false if the player has quit.
+pub fn answer(edit game: Game, line: Str, say: fn(Str)) -> Bool {
   for text in line.split(';') {
     if text.is_blank() { continue }
-    run(edit game, commands.parse(text), edit reply) catch e {
-      reply.texts.push(match e {
+    is_playing = run(edit game, commands.parse(text), say) catch e {
+      say(match e {
         Mistake(mistake) => mistake_text(mistake)
         Refusal(refusal) => refusal_text(refusal)
         UnknownTag { tag } => "No colony has the tag #{tag}."
@@ -27,13 +25,14 @@ pub fn answer(edit game: Game, line: Str) -> Reply {
       break
     }
 
-    if reply.has_quit { break }
+    if not is_playing { return false }
   }
 
-  reply
+  true
 }
 
-fn run(edit game: Game, command: Command, edit reply: Reply) {
+// Returns false if the player has quit.
+fn run(edit game: Game, command: Command, say: fn(Str)) -> Bool {
   // Asking to see something fails just when it isn't there, and costs nothing either way.
   claim match command {
     :orders(_) => true  // `Game.obey` says when these fail.
@@ -47,21 +46,18 @@ fn run(edit game: Game, command: Command, edit reply: Reply) {
   match command {
     :orders(orders) => for order in orders {
       game.obey(order)
-      reply.texts.push(confirmation(game, order))
+      say(confirmation(game, order))
     }
-    :history_at(place) => {
-      reply.texts.push(
-        histories.of_place(game.reef, place) else fail Refusal.reef(:no_coral(place))
-      )
-    }
-    :history_of(tag) => {
-      reply.texts.push(histories.of_tag(game.reef, tag) else fail UnknownTag { tag })
-    }
-    :list => reply.texts.push(histories.list(game.reef))
-    :map => reply.texts.push(reports.status(game))
-    :help => reply.texts.push(help.instructions())
-    :quit => reply.has_quit = true
+    :history_at(place) =>
+      say(histories.of_place(game.reef, place) else fail Refusal.reef(:no_coral(place)))
+    :history_of(tag) => say(histories.of_tag(game.reef, tag) else fail UnknownTag { tag })
+    :list => say(histories.list(game.reef))
+    :map => say(reports.status(game))
+    :help => say(help.instructions())
+    :quit => return false
   }
+
+  true
 }
 
 // Describes an order that the game has just obeyed.

@@ -3,10 +3,18 @@ import tasks
 import ./places { Place }
 import ./samples { at }
 
+data Reply { texts: List<Text>, has_quit: Bool = false }
+
+fn reply_to(edit game: Game, line: Str) -> Reply {
+  var texts = List<Text>()
+  is_playing = answer(edit game, line, text => texts.push(text))
+  Reply { texts, has_quit: not is_playing }
+}
+
 // With seed 1, C4 has a gold colony of size 45, A1 and B1 are rock, D1 is seaweed and E1 is sand.
 fn say(line: Str) -> List<Text> {
   var game = Game.new(1)
-  answer(edit game, line).texts
+  reply_to(edit game, line).texts
 }
 
 test "each order is confirmed" {
@@ -45,7 +53,7 @@ test "each mistake says how to mend it" {
 
 test "looking shows what was asked for, and changes nothing" {
   var game = Game.new(1)
-  _ = answer(edit game, "n; cut c4")
+  _ = reply_to(edit game, "n; cut c4")
   before = copy game
   for (line, shown) in [
     (each("list", "l"), histories.list(before.reef)),
@@ -53,7 +61,7 @@ test "looking shows what was asked for, and changes nothing" {
     (each("help", "?", "help cut"), help.instructions()),
     (each("history c4", "h #3"), histories.of_tag(before.reef, 3) else panic("#3 is at C4")),
   ] {
-    expect answer(edit game, line) == Reply { texts: [shown] }
+    expect reply_to(edit game, line) == Reply { texts: [shown] }
   }
 
   expect (game.reef, game.summers_passed, game.dives_left) == (before.reef, 1, 4)
@@ -61,7 +69,7 @@ test "looking shows what was asked for, and changes nothing" {
 
 test "a slip or a quit stops the rest of its line" {
   var game = Game.new(1)
-  _ = answer(edit game, "{each("swim", "cut a1", "quit")}; next")
+  _ = reply_to(edit game, "{each("swim", "cut a1", "quit")}; next")
   expect game.summers_passed == 0
 }
 
@@ -81,14 +89,14 @@ test "a line goes on just when its command found what it named" (seed: u64, plac
     ("history #{tag}", 1 <= tag <= 6),
   ] {
     var game = copy start
-    _ = answer(edit game, "{command}; next")
+    _ = reply_to(edit game, "{command}; next")
     expect game.summers_passed == if is_there { 1 } else { 0 }
   }
 }
 
 test "what came before a slip stays done, even within one command" {
   var game = Game.new(1), expected = Game.new(1)
-  _ = answer(edit game, each("clear d1; swim; clear h1", "clear d1 a1 h1; next"))
+  _ = reply_to(edit game, each("clear d1; swim; clear h1", "clear d1 a1 h1; next"))
   expected.obey(:clear(at("D1")))
   expect game.reef == expected.reef and game.dives_left == 4
 }
@@ -132,10 +140,10 @@ test "through a whole game of random orders, every colony is in exactly one plac
     for _ in 0..30 {
       place = Place.from_index(rng.below(places.patch_count))
       lines = ["cut {place} {1 + rng.below(20)}", "plant {place}", "clear {place}"]
-      _ = answer(edit game, lines[rng.below(3)])
+      _ = reply_to(edit game, lines[rng.below(3)])
     }
 
-    _ = answer(edit game, "{"drop;".repeat(game.reef.tub.size)} next")
+    _ = reply_to(edit game, "{"drop;".repeat(game.reef.tub.size)} next")
   }
 
   var tags = game.reef.losses.map(loss => loss.colony.tag)
@@ -145,15 +153,15 @@ test "through a whole game of random orders, every colony is in exactly one plac
 
   expect tags.sorted() == List.filled_by(game.reef.last_tag, index => index + 1)
   for tag in tags {
-    expect answer(edit game, "h {tag}").texts[0].starts_with("Colony #{tag},")
+    expect reply_to(edit game, "h {tag}").texts[0].starts_with("Colony #{tag},")
   }
 }
 
-// Plays a line with 2 MB to do it in.
+// Plays a line in 2 MB, and throws its answers away.
 fn play_in_little_memory(line: Str) {
   tasks.isolated(limits: tasks.Limits { memory: 2 << 20 }, () => {
     var game = Game.new(1)
-    _ = answer(edit game, line)
+    _ = answer(edit game, line, _ => {})
   })
 }
 
