@@ -4,6 +4,11 @@ import ./weather
 
 expect mix_bar(Mix { gold: 5000, tan: 2000, rust: 1000 }) == "GGGGGTTR.."
 
+test "a bar doesn't draw a tan coral as rust, or a trace of rust in place of more tan" {
+  expect mix_bar(Mix { gold: 0, tan: 4400, rust: 4200 }) == "TTTTTRRRR."
+  expect mix_bar(Mix { gold: 4000, tan: 400, rust: 150 }) == "GGGGT....."
+}
+
 test "every bar has the same width" (mix: Mix) { expect mix_bar(mix).size == 10 }
 
 test "even one white week is noted" {
