@@ -11,6 +11,20 @@ test "a bar doesn't draw a tan coral as rust, or a trace of rust in place of mor
 
 test "every bar has the same width" (mix: Mix) { expect mix_bar(mix).size == 10 }
 
+test "a bar is true to its mix" (mix: Mix) {
+  bar = mix_bar(mix)
+  drawn = [(mix.gold, bar.count("G")), (mix.tan, bar.count("T")), (mix.rust, bar.count("R"))]
+  for (share, letters) in drawn {
+    expect (1000 * letters - share).abs() < 1000
+    expect drawn.all(
+      ((other_share, other_letters)) => other_share <= share or other_letters >= letters
+    )
+  }
+
+  expect drawn[Int(mix.dominant())].1 == drawn.map(((_, letters)) => letters).max()
+  expect (1000 * bar.count(".") - (10_000 - mix.total())).abs() <= 500
+}
+
 test "even one white week is noted" {
   seen = Survey {
     size: 9,
