@@ -48,6 +48,16 @@ pub fn Mix.share(self, kind: Kind) -> Share {
 
 pub fn Mix.total(self) -> Share { @gold + @tan + @rust }
 
+// Takes away this many of a kind, or all of it if there are fewer.
+pub fn Mix.without(self, kind: Kind, count: Share) -> Mix {
+  left = max(@share(kind) - count, 0)
+  match kind {
+    :gold => Mix { ..self, gold: left }
+    :tan => Mix { ..self, tan: left }
+    :rust => Mix { ..self, rust: left }
+  }
+}
+
 // The kind that gives the coral its color. A tie goes to the more sensitive one.
 pub fn Mix.dominant(self) -> Kind {
   claim every kind: Kind { @share(kind) <= @share(result) }

@@ -7,17 +7,23 @@ import ./reefs { Reef }
 import ./reports { heat_text }
 
 const bar_width = 10
+const algae_per_letter = capacity / bar_width
 
-// Draws a mix as a bar, such as GGGGGTTR.., where the dots are empty room.
+// Draws a mix as a bar, such as GGGGGTTR.., where the dots are empty room. Each letter goes to the
+// kind that has the most still to show, so that a smaller share never looks the larger.
 fn mix_bar(mix: Mix) -> Text {
-  var bar = "", filled = 0
-  for kind in Kind.all {
-    filled += mix.share(kind)
-    end = (filled * bar_width + capacity / 2) / capacity
-    bar.add(kind.name.first_bytes(1).upper_ascii().repeat(end - bar.size))
+  var unshown = mix, letters = List<Kind>()
+  for _ in 0..(mix.total() + algae_per_letter / 2) / algae_per_letter {
+    kind = unshown.dominant()
+    letters.push(kind)
+    unshown = unshown.without(kind, algae_per_letter)
   }
 
-  bar.pad_end(bar_width, '.')
+  runs = Kind.all.map(kind => {
+    kind.name.first_bytes(1).upper_ascii().repeat(letters.count(letter => letter == kind))
+  })
+
+  runs.join("").pad_end(bar_width, '.')
 }
 
 fn percents(mix: Mix) -> List<Text> { Kind.all.map(kind => "{mix.share(kind) * 100 / capacity}") }
