@@ -78,7 +78,20 @@ pub fn Mix.condition(self) -> Condition {
 
 // How well this mix feeds its host, where tissue that's full of gold gives 100.
 pub fn Mix.food(self) -> Percent {
+  claim every kind: Kind {
+    if @share(kind) == capacity { result == kind.food }
+  }
+
   (@gold * Kind.gold.food + @tan * Kind.tan.food + @rust * Kind.rust.food) / capacity
+}
+
+// Neither losing algae nor trading some for a hardier kind ever feeds a coral better.
+claim every rich: Mix, lean: Mix {
+  if lean.gold <= rich.gold
+      and lean.gold + lean.tan <= rich.gold + rich.tan
+      and lean.total() <= rich.total() {
+    lean.food() <= rich.food()
+  }
 }
 
 // The percent of a kind that's lost in a week at this heat.
@@ -160,6 +173,14 @@ fn Tissue.after_week(self, warmth: Warmth) -> Tissue {
     }
   }
 
+  // The hotter it is, the more goes: 1% for each tenth of a degree-week too many, up to 60%.
+  claim every kind: Kind {
+    if result.heat > kind.tolerance {
+      100 * result.mix.share(kind)
+        <= @mix.share(kind) * max(100 - (result.heat - kind.tolerance), 40)
+    }
+  }
+
   // Heat that every kind bears never costs a healthy coral its color.
   claim if @mix.condition() is :healthy and result.heat <= Kind.gold.tolerance {
     result.mix.condition() is :healthy
@@ -172,8 +193,9 @@ fn Tissue.after_week(self, warmth: Warmth) -> Tissue {
     }
   }
 
-  // A coral feels all of this week's warmth, and less of its earlier heat each week.
-  claim warmth <= result.heat <= warmth + max(@heat - 1, 0)
+  // Heat builds up. A coral feels all of this week's warmth, and at least half of its earlier heat,
+  // but never all of it.
+  claim warmth + @heat / 2 <= result.heat <= warmth + max(@heat - 1, 0)
 
   heat = heat_after_week(@heat, warmth)
   Tissue { mix: @mix.thinned(heat).regrown(heat), heat }

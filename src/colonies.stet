@@ -89,11 +89,20 @@ claim every size: CoralSize, year: Outcome, zone: Zone, seaweed_sides: Size {
   size_after(size, year, zone, seaweed_sides) == max(starved - 3 * seaweed_sides, 0)
 }
 
-// More food never leaves a colony smaller, so the algae that feed it best grow it fastest.
+// More food never leaves a colony smaller.
 claim every size: CoralSize, year: Outcome, zone: Zone, seaweed_sides: Size, more: Percent {
   if more >= year.food {
     size_after(size, Outcome { ..year, food: more }, zone, seaweed_sides)
       >= size_after(size, year, zone, seaweed_sides)
+  }
+}
+
+// Food matters: 20 more of it always adds to an unharmed colony that has its upkeep and room to
+// grow.
+claim every size: CoralSize, year: Outcome, zone: Zone, more: Percent {
+  grown = size_after(size, year, zone, 0)
+  if year.weeks_bleached == 0 and year.food >= 20 and more >= year.food + 20 and grown < 100 {
+    size_after(size, Outcome { ..year, food: more }, zone, 0) > grown
   }
 }
 
