@@ -30,6 +30,7 @@ These hold for every order that's given to `Game.obey`, which is the only way to
 - A colony's algae after a year follow from its own mix, its own recent heat and its zone's water alone. That water is from the real summer, which the game then keeps for its report, and not from the forecast.
 - Its size follows from those algae, its old size, its zone and the seaweed that shared an edge with it when the year began. From the size that it would have reached, each white week takes 7% and each patch of seaweed 3, even if it fills its patch.
 - A colony dies just when its size comes to 0, and seaweed takes its patch. One with no white week and no seaweed beside it never dies. Coral never appears by itself, sand stays sand, and seaweed stays until it's cleared.
+- Each cut, planting, drop and year adds a true, dated record to the colony's history, and nothing is ever taken out. A dead colony is kept with its place and its last year's record.
 - A game has twenty summers, with at most five dives before each. An order is obeyed exactly when the rules allow it, so the way to the next summer is never barred. A refused order changes nothing.
 
 And these hold of the algae, the weather and the logbook:
@@ -40,12 +41,12 @@ And these hold of the algae, the weather and the logbook:
 - A week that's too hot for a kind always drives some of it out: at least 1% for each tenth of a degree-week too many, up to 60%. A week that every kind bears never pales a healthy coral.
 - In a pale or white coral, every kind that bears the week's heat multiplies. A hotter week never leaves less of a kind that still bears it.
 - Summers 1 to 5, 6 to 10, 11 to 15 and 16 to 20 each have exactly one heatwave. It's never the first summer or the last, and two never come in a row. A forecast peak is within 0.3 degrees of the real one, and no order changes the weather.
-- Each tag that's been given out is on exactly one colony, living or lost, and finds a history. Each year adds a true record of a colony's size, growth and algae to its history.
+- Each tag that's been given out is on exactly one colony, living or lost, and finds a history.
 - No index, division, overflow or range can fail in the game's own code, so a mix never overfills its coral. That leaves out plain counts, such as the next tag, which no game could take past 64 bits.
 
 ## What's only tested
 
-The proofs start at an order, and stop before any text. Turning a typed line into orders is only tested, and so are the exit codes and all that's printed: the map, the heat in a report, the cover and the verdict. So is that a history shows the right colony, and its cuts and plantings with their dates.
+The proofs start at an order, and stop before any text. Turning a typed line into orders is only tested, and so are the exit codes and all that's printed: the map, the heat in a report, the cover and the verdict. So is that a printed history shows the right colony, and all of its records.
 
 The proofs about a year use the game's own formulas, so beyond the rules above, those are only tested. They are the zone of each row, its water in each week, the rates at which heat fades and algae die and multiply, how 52 weeks add up to a year's food and white weeks, and how much a colony grows on that food. The starting reef, the odds that seaweed spreads, the warming trend, how hot a heatwave is, and that a seed repeats a game are only tested too.
 

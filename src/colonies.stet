@@ -54,6 +54,11 @@ pub fn Colony.record(edit self, summer: Int, event: Event) {
   @history.push(Entry { summer, event })
 }
 
+// This is the colony that it was, and its history has lost nothing and gained just this event.
+pub spec fn Colony.records(self, was: Colony, summer: Int, event: Event) -> Bool {
+  @tag == was.tag and @history == was.history + [Entry { summer, event }]
+}
+
 // Returns the fragment, which gets this tag.
 pub fn Colony.cut(edit self, size: CoralSize, tag: Int, summer: Int) -> Colony {
   require size < @size
@@ -106,6 +111,26 @@ claim every size: CoralSize, year: Outcome, zone: Zone, more: Percent {
   }
 }
 
+// The history has gained a true record of the year, which the map's growth marks come from too.
+pub spec fn Colony.records_year(
+  self,
+  was: Colony,
+  summer: Summer,
+  zone: Zone,
+  seaweed_sides: Size,
+) -> Bool {
+  year = was.tissue.after_year(summer.water(zone))
+  size = size_after(was.size, year, zone, seaweed_sides)
+  @history.last()?.event is some(:surveyed(seen))
+    and @records(was, summer.number, :surveyed(seen))
+    and seen.size == size
+    and seen.growth == size - was.size
+    and seen.mix == year.tissue.mix
+    and seen.peak_heat == year.peak_heat
+    and seen.weeks_bleached == year.weeks_bleached
+    and seen.seaweed_sides == seaweed_sides
+}
+
 // Takes the colony through the year that ends with this summer. Returns false if it died.
 pub fn Colony.live_through(edit self, summer: Summer, zone: Zone, seaweed_sides: Size) -> Bool {
   spec own_year = (old @tissue).after_year(summer.water(zone))
@@ -114,18 +139,7 @@ pub fn Colony.live_through(edit self, summer: Summer, zone: Zone, seaweed_sides:
   claim @tag == old @tag
   claim result == (new_size > 0)
   claim if result { @size == new_size }
-
-  // The history gains a true record of the year, which the map's growth marks come from too.
-  claim @history.last() is some(entry)
-    and @history == old @history + [entry]
-    and entry.summer == summer.number
-    and entry.event is :surveyed(seen)
-    and seen.size == new_size
-    and seen.growth == new_size - old @size
-    and seen.mix == @tissue.mix
-    and seen.peak_heat == own_year.peak_heat
-    and seen.weeks_bleached == own_year.weeks_bleached
-    and seen.seaweed_sides == seaweed_sides
+  claim @records_year(old self, summer, zone, seaweed_sides)
 
   // Only bleaching or seaweed can kill a colony, however small it is.
   claim if own_year.weeks_bleached == 0 and seaweed_sides == 0 { result }

@@ -92,13 +92,15 @@ pub fn Game.obey(edit self, order: Order) {
   // Nothing that the player does changes the weather, past or to come.
   claim @summers == old @summers
 
-  // The reef changes just as ordered. A year's heat is that of the summer that's then reported.
+  // The reef changes just as ordered, and histories date a dive by the summer that follows it. A
+  // year's heat is that of the summer that's then reported.
+  spec coming = old @summers_passed + 1
   claim if succeeds {
     match order {
-      :cut(place, size) => reefs.was_cut(old @reef, @reef, place, size)
-      :plant(place) => reefs.was_planted(old @reef, @reef, place)
+      :cut(place, size) => reefs.was_cut(old @reef, @reef, place, size, coming)
+      :plant(place) => reefs.was_planted(old @reef, @reef, place, coming)
       :clear(place) => reefs.was_cleared(old @reef, @reef, place)
-      :drop => reefs.was_dropped(old @reef, @reef)
+      :drop => reefs.was_dropped(old @reef, @reef, coming)
       :next => @reef.tub.is_empty()
         and @past_summers().last() is some(reported)
         and every place: Place { reefs.year_passed_at(old @reef, @reef, place, reported) }

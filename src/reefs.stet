@@ -1,7 +1,7 @@
 // The reef's patches and the boat's tub, the work that divers do on them, and a year's passing.
 import random
 import ./algae { Mix }
-import ./colonies { Colony, CoralSize }
+import ./colonies { Colony, CoralSize, Entry }
 import ./places { Place, Zone, patch_count }
 import ./weather { Summer }
 
@@ -95,8 +95,8 @@ spec fn same_elsewhere(before: Reef, after: Reef, place: Place) -> Bool {
 }
 
 // The tub has gained a fragment of this size with its parent's algae, and the parent has lost just
-// that much.
-pub spec fn was_cut(before: Reef, after: Reef, place: Place, size: CoralSize) -> Bool {
+// that much. Both histories say so.
+pub spec fn was_cut(before: Reef, after: Reef, place: Place, size: CoralSize, summer: Int) -> Bool {
   before.at(place) is :coral(parent)
     and after.at(place) is :coral(rest)
     and after.tub.last() is some(fragment)
@@ -105,15 +105,17 @@ pub spec fn was_cut(before: Reef, after: Reef, place: Place, size: CoralSize) ->
     and rest.size == parent.size - fragment.size
     and fragment.tissue == parent.tissue
     and rest.tissue == parent.tissue
-    and rest.tag == parent.tag
     and fragment.tag == before.last_tag + 1
+    and rest.records(parent, summer, :gave(fragment.tag, size, rest.size))
+    and fragment.history
+      == [Entry { summer, event: :cut_from(parent.tag, size, parent.tissue.mix) }]
     and same_elsewhere(before, after, place)
 }
 
 // Cuts a fragment off the colony at a place, and puts it in the tub.
 pub fn Reef.cut(edit self, place: Place, size: CoralSize, summer: Int) {
   claim succeeds == ((old self).at(place) is :coral(parent) and size < parent.size)
-  claim if succeeds { was_cut(old self, self, place, size) } else { self == old self }
+  claim if succeeds { was_cut(old self, self, place, size, summer) } else { self == old self }
   claim @total_coral() == (old self).total_coral()
 
   if edit @patches[place.index()] is :coral(parent) {
@@ -125,11 +127,11 @@ pub fn Reef.cut(edit self, place: Place, size: CoralSize, summer: Int) {
   }
 }
 
-// The tub's oldest fragment has moved to this place, with its size and its algae.
-pub spec fn was_planted(before: Reef, after: Reef, place: Place) -> Bool {
+// The tub's oldest fragment has moved to this place, with its size, its algae and its history.
+pub spec fn was_planted(before: Reef, after: Reef, place: Place, summer: Int) -> Bool {
   before.tub.first() is some(fragment)
     and after.at(place) is :coral(planted)
-    and planted.tag == fragment.tag
+    and planted.records(fragment, summer, :planted(place))
     and planted.size == fragment.size
     and planted.tissue == fragment.tissue
     and after.tub == before.tub[1..]
@@ -139,7 +141,7 @@ pub spec fn was_planted(before: Reef, after: Reef, place: Place) -> Bool {
 // Plants the fragment that has been in the tub longest.
 pub fn Reef.plant(edit self, place: Place, summer: Int) {
   claim succeeds == ((old self).at(place) is :rock and not (old @tub).is_empty())
-  claim if succeeds { was_planted(old self, self, place) } else { self == old self }
+  claim if succeeds { was_planted(old self, self, place, summer) } else { self == old self }
   claim @total_coral() == (old self).total_coral()
 
   if @tub.is_empty() { fail Refusal.empty_tub }
@@ -168,14 +170,19 @@ pub fn Reef.clear(edit self, place: Place) {
   @patches[place.index()] = :rock
 }
 
-pub spec fn was_dropped(before: Reef, after: Reef) -> Bool {
-  not before.tub.is_empty() and after.tub == before.tub[1..] and after.patches == before.patches
+pub spec fn was_dropped(before: Reef, after: Reef, summer: Int) -> Bool {
+  before.tub.first() is some(fragment)
+    and after.losses.last() is some(loss)
+    and loss.colony.records(fragment, summer, :dropped)
+    and loss.place is none
+    and after.tub == before.tub[1..]
+    and after.patches == before.patches
 }
 
 // Gives up the fragment that has been in the tub longest.
 pub fn Reef.drop_fragment(edit self, summer: Int) {
   claim succeeds == not (old @tub).is_empty()
-  claim if succeeds { was_dropped(old self, self) } else { self == old self }
+  claim if succeeds { was_dropped(old self, self, summer) } else { self == old self }
 
   if @tub.is_empty() { fail Refusal.empty_tub }
   var colony = @tub.remove(0)
@@ -223,26 +230,43 @@ spec fn is_year_older(
       year = was.tissue.after_year(summer.water(zone))
       size = colonies.size_after(was.size, year, zone, seaweed_sides)
       if size == 0 { return after is :seaweed }
-      after is :coral(now) and now.tag == was.tag and now.size == size and now.tissue == year.tissue
+      after is :coral(now)
+        and now.size == size
+        and now.tissue == year.tissue
+        and now.records_year(was, summer, zone, seaweed_sides)
     }
+  }
+}
+
+// If a colony has gone from this place, it's among the losses, with its last year on record.
+spec fn is_remembered(
+  before: Patch,
+  after: Reef,
+  place: Place,
+  summer: Summer,
+  seaweed_sides: Size,
+) -> Bool {
+  if before is :coral(was) and after.at(place) is not :coral(_) {
+    any loss in after.losses {
+      loss.place == place and loss.colony.records_year(was, summer, place.zone(), seaweed_sides)
+    }
+  } else {
+    true
   }
 }
 
 // Whether a place has gone through the year that ends with this summer.
 pub spec fn year_passed_at(before: Reef, after: Reef, place: Place, summer: Summer) -> Bool {
-  is_year_older(
-    before.at(place),
-    after.at(place),
-    summer,
-    place.zone(),
-    before.seaweed_beside(place),
-  )
+  seaweed_sides = before.seaweed_beside(place)
+  is_year_older(before.at(place), after.at(place), summer, place.zone(), seaweed_sides)
+    and is_remembered(before.at(place), after, place, summer, seaweed_sides)
 }
 
 // Takes one patch through a year. `roll` is a random number below 100.
 fn Reef.pass_year_at(edit self, place: Place, summer: Summer, seaweed_sides: Size, roll: Int) {
   claim is_year_older((old self).at(place), @at(place), summer, place.zone(), seaweed_sides)
-  claim same_elsewhere(old self, self, place)
+  claim is_remembered((old self).at(place), self, place, summer, seaweed_sides)
+  claim same_elsewhere(old self, self, place) and (old @losses).is_prefix_of(@losses)
 
   edit patch = @patches[place.index()]
   if edit patch is :coral(colony) {

@@ -123,6 +123,15 @@ test "histories date each dive by the summer that follows it" {
     """
 }
 
+test "a long history is printed whole" {
+  var game = Game.new(1)
+  for _ in 0..20 { _ = reply_to(edit game, "cut f2 1; drop; next") }
+
+  // After its title and headings, it has the day that it was found, and then each cut and summer.
+  rows = reply_to(edit game, "history #1").texts[0].lines()[2..].map(row => "{row}")
+  expect rows.map(row => row[..6].trim().to_int()) == List.filled_by(41, row => some((row + 1) / 2))
+}
+
 test "the map and the list can still be read after the last summer" {
   texts = say("{"next;".repeat(20)} map; list")
   expect texts[20].contains("the boat comes home") and texts[19].ends_with(texts[20])
