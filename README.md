@@ -54,4 +54,4 @@ Scripted teams play whole games to test the balance. A simple team reaches the g
 
 ## What's checked at run time
 
-The game panics if a zone has no room for a starting colony, or if a season is reported before any summer has passed. No test reaches either, but neither is ruled out by a proof, and nor is a panic inside a library.
+The game panics if a zone has no room for a starting colony. Each zone has 20 patches and gets two colonies, but no proof rules that panic out, nor one inside a library.

@@ -75,7 +75,9 @@ fn deaths(reef: Reef, summer: Summer) -> List<Text> {
 
 // The news of the summer that has just passed, and then the status.
 pub fn season(game: Game) -> Text {
-  summer = game.past_summers().last() else panic("no summer has passed")
+  require game.summers_passed > 0
+
+  summer = game.past_summers()[game.summers_passed - 1]
   var news = "=== Summer {summer.number} ===\nThe heat reached:\n{heat_by_zone(summer)}\n"
   dead = deaths(game.reef, summer)
   if not dead.is_empty() { news.add("Died: {dead.join(", ")}.\n") }

@@ -62,6 +62,8 @@ fn run(edit game: Game, command: Command, say: fn(Str)) -> Bool {
 
 // Describes an order that the game has just obeyed.
 fn confirmation(game: Game, order: Order) -> Text {
+  require order is not :next or game.summers_passed > 0
+
   boat = reports.boat(game)
   match order {
     :cut(place, size) =>
