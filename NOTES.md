@@ -2,7 +2,7 @@
 
 ## Open questions
 - The spec doesn't say what a season is. Here it's one turn: the team dives, the cool months pass, and then a summer does. The map shows the reef at that summer's end, when bleaching is at its worst.
-- The spec doesn't say when a reef counts as restored. Here it goes by how much of the rock is under living coral after the last summer.
+- The spec doesn't say when a reef counts as restored. Here it goes by how much of the rock is under living coral after the last summer. White coral counts, though some of it would starve the next year. The alternative is to count only coral that has its color.
 - Should one kind of algae be enough to win? The spec doesn't say, and today it is: a team that cuts only gold, or only rust, can reach the goal. The balance is left as it is for now.
 
 ## Rules that must always hold
@@ -22,7 +22,8 @@
 - A coral is pale when algae fill less than 70% of it, and white below 35%. Each white week starves away 7% of it, and those weeks can run on into the next year. White coral counts as cover while it lives.
 - Growth stops at the patch's edge before a year's losses, so a full colony can't outgrow them. A colony dies only when they bring its size to 0.
 - Seaweed spreads over bare rock and takes a dead colony's patch. It costs each colony that shares an edge with it 3 a year.
-- Summers 1 to 5, 6 to 10, 11 to 15 and 16 to 20 each have one heatwave. It's never the game's first summer or its last, and two never come in a row. A forecast is within 0.3 degrees of the real peak.
+- Summers 1 to 5, 6 to 10, 11 to 15 and 16 to 20 each have one heatwave. It's never the game's first summer or its last, and two never come in a row. A forecast is within 0.3 degrees of the real peak, which can come to 1.6 degree-weeks of the heat that's shown.
+- A bar of algae has a letter for each tenth of the coral that's filled. A larger share never has fewer letters than a smaller one.
 - Every colony has a tag that's never reused, which finds its history even after it has died or been dropped.
 - A mistyped command, a refused order or a history that finds no colony stops the rest of its line. What came before it stays done.
-- After the last summer, the map, the list and the histories can still be read. `quit` or the end of the input exits with 0, and a bad option or unreadable input with 2.
+- After the last summer, the map, the list and the histories can still be read. `quit` or the end of the input exits with 0, and a bad option or unreadable input with 2. Output that can't be written exits with 101, or with 141 if it's a closed pipe.

@@ -42,13 +42,14 @@ And these hold of the algae, the weather and the logbook:
 - In a pale or white coral, every kind that bears the week's heat multiplies. A hotter week never leaves less of a kind that still bears it.
 - Summers 1 to 5, 6 to 10, 11 to 15 and 16 to 20 each have exactly one heatwave. It's never the first summer or the last, and two never come in a row. A forecast peak is within 0.3 degrees of the real one, and no order changes the weather.
 - Each tag that's been given out is on exactly one colony, living or lost, and finds a history.
+- Asking for a history, the list, the map or help changes nothing, and is refused only if no such colony is there.
 - No index, division, overflow or range can fail in the game's own code, so a mix never overfills its coral. That leaves out plain counts, such as the next tag, which no game could take past 64 bits.
 
 ## What's only tested
 
-The proofs start at an order, and stop before any text. Turning a typed line into orders is only tested, and so are the exit codes and all that's printed: the map, the heat in a report, the cover and the verdict. So is that a printed history shows the right colony, and all of its records.
+The proofs start at a command, and stop before any text. Turning a typed line into commands is only tested, and so is that a slip stops the rest of its line. So are the exit codes and all that's printed: the map, the bars of algae, the heat in a report, the cover and the verdict. So is that a printed history shows the right colony, and all of its records. A forecast is shown as the heat that builds up, and not as a peak, and it's only tested that this is within 1.6 degree-weeks of the real heat.
 
-The proofs about a year use the game's own formulas, so beyond the rules above, those are only tested. They are the zone of each row, its water in each week, the rates at which heat fades and algae die and multiply, how 52 weeks add up to a year's food and white weeks, and how much a colony grows on that food. The starting reef, the odds that seaweed spreads, the warming trend, how hot a heatwave is, and that a seed repeats a game are only tested too.
+The proofs about a year use the game's own formulas, so beyond the rules above, those are only tested. They are the zone of each row, its water in each week, the rates at which heat fades and algae die and multiply, that a year runs its 52 weeks in its water and adds up their food and white weeks, and how much a colony grows on that food. The starting reef, the odds that seaweed spreads, the warming trend, how hot a heatwave is, and that a seed repeats a game are only tested too.
 
 Scripted teams play whole games to test the balance. A simple team reaches the goal on some seeds by matching algae to depth, and falls short with only gold or only rust. But matching isn't needed to win: on the seeds 0 to 39, a more careful team reaches the goal 15 times by cutting only gold colonies, and 9 times by cutting only rust. Better play can beat those figures.
 

@@ -37,3 +37,17 @@ test "over many games, the weather takes every value that it may, and no other" 
   expect swings.keys().sorted() == [-3, -2, -1, 0, 1, 2, 8, 9, 10, 11, 12]
   expect errors.keys().sorted() == [-3, -2, -1, 0, 1, 2, 3]
 }
+
+// A player is shown heat and never a peak, so this is how wrong a forecast can look.
+test "the heat that's forecast is within 1.6 degree-weeks of the real heat" {
+  var worst = 0
+  for peak in 0..=40 - forecast_error {
+    real = Summer { number: 1, peak, forecast: peak }
+    told = Summer { ..real, peak: peak + forecast_error }
+    for zone in Zone.all {
+      worst = max(worst, algae.most_heat(told.water(zone)) - algae.most_heat(real.water(zone)))
+    }
+  }
+
+  expect worst == 16
+}
