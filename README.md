@@ -37,7 +37,7 @@ And these hold of the algae, the weather and the logbook:
 
 - A kind of algae that feeds coral better bears less heat. A coral that's full of one kind gets that kind's food, and neither losing algae nor trading some for a hardier kind ever feeds it better.
 - With all else equal, more food never leaves a colony smaller. If it has at least 20 food, room to grow, no white week and no seaweed beside it, then 20 more always leaves it larger.
-- Heat builds up: each week adds its warmth to at least half of the heat before.
+- Heat builds up: each week adds its warmth to at least half of the heat before, rounded down.
 - A week that's too hot for a kind always drives some of it out: at least 1% for each tenth of a degree-week too many, up to 60%. A week that every kind bears never pales a healthy coral.
 - In a pale or white coral, every kind that bears the week's heat multiplies. A hotter week never leaves less of a kind that still bears it.
 - Summers 1 to 5, 6 to 10, 11 to 15 and 16 to 20 each have exactly one heatwave. It's never the first summer or the last, and two never come in a row. A forecast peak is within 0.3 degrees of the real one, and no order changes the weather.
