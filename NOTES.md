@@ -1,10 +1,5 @@
 # Notes
 
-## Open questions
-- The spec doesn't say what a season is. Here it's one turn: the team dives, the cool months pass, and then a summer does. The map shows the reef at that summer's end, when bleaching is at its worst.
-- The spec doesn't say when a reef counts as restored. Here it goes by how much of the rock is under living coral after the last summer. White coral counts, though some of it would starve the next year. The alternative is to count only coral that has its color.
-- Should one kind of algae be enough to win? The spec doesn't say, and today it is: a team that cuts only gold, or only rust, can reach the goal. The balance is left as it is for now.
-
 ## Rules that must always hold
 1. A fragment starts with its parent's mix of algae.
 2. Cutting reduces the parent by exactly the fragment's size, so no dive makes or loses coral.
@@ -12,17 +7,26 @@
 4. A colony's bleaching depends on its own mix and recent heat, and on nothing else.
 5. The algae that grow coral fastest cope worst with heat, and what heat drives out leaves room for hardier kinds.
 6. I get twenty summers, and one boat's dives in each. An order that's refused costs me nothing.
+7. A team that matches algae to depth wins far more often than the same team cutting any one kind, or cutting without looking.
+8. A summer is called a heatwave just when it is one, both in its forecast and in its report.
 
 ## Other rules
-- The reef has 60 patches, of which 10 are sand and don't count toward cover. Rows 1 and 2 are the hot, bright flat, 3 and 4 the crest, and 5 and 6 the cool, dim slope.
+- A season is one yearly turn: the team dives, the cool months pass, and then a summer does. The map shows the reef at that summer's end, when bleaching is at its worst.
+- The reef is restored if living coral covers at least 70% of the rock after the last summer. White coral counts while it lives.
+- The reef has 60 patches, of which 10 are sand and don't count toward cover. Rows 1 and 2 are the hot, bright flat, 3 and 4 the crest, and 5 and 6 the cool, dim slope. A summer's peak is 1.0 degrees warmer on the flat than on the crest, and 1.2 cooler on the slope.
+- Gold feeds 100 and bears heat up to 4.0, tan feeds 64 and bears 8.0, and rust feeds 48 and bears 15.0.
 - A colony's size is the percent of its patch that it covers, from 1 to 100. Coral never spreads to another patch by itself.
 - A cut takes a dive, and so does clearing one patch. Planting is free. Unused dives are lost.
 - A fragment can be any size that leaves some of its parent, and is 10 by default. It carries its parent's recent heat too.
 - Fragments wait in the tub, and leave it oldest first. A summer can't pass until they're all planted or dropped.
-- A coral is pale when algae fill less than 70% of it, and white below 35%. Each white week starves away 7% of it, and those weeks can run on into the next year. White coral counts as cover while it lives.
+- A coral is pale when algae fill less than 70% of it, and white below 35%. Each white week starves away 10% of it, and those weeks can run on into the next year.
+- While a summer is still to come, a map with white coral on it has a line after the line of cover: `White coral may starve further next year: B1, H2, C4.` It names every white colony on the reef, in the order of the list, and no fragment in the tub.
+- In a history, a colony that ends a year healthy after any white week in it reads `recovered`. The list and the counts call it healthy.
 - Growth stops at the patch's edge before a year's losses, so a full colony can't outgrow them. A colony dies only when they bring its size to 0.
 - Seaweed spreads over bare rock and takes a dead colony's patch. It costs each colony that shares an edge with it 3 a year.
-- Summers 1 to 5, 6 to 10, 11 to 15 and 16 to 20 each have one heatwave. It's never the game's first summer or its last, and two never come in a row. A forecast is within 0.3 degrees of the real peak, which can come to 1.6 degree-weeks of the heat that's shown.
+- Summers 1 to 5, 6 to 10, 11 to 15 and 16 to 20 each have one heatwave. It's never the game's first summer or its last, and two never come in a row.
+- A heatwave's forecast begins `Heat forecast for summer 4 of 20 (a heatwave):`, and its report `=== Summer 4: a heatwave ===`. That goes by the real summer, however low or high its forecast is.
+- A forecast is within 0.3 degrees of the real peak, which can come to 1.6 degree-weeks of the heat that's shown. Help says so.
 - A bar of algae has a letter for each tenth of the coral that's filled. A larger share never has fewer letters than a smaller one.
 - Every colony has a tag that's never reused, which finds its history even after it has died or been dropped.
 - A mistyped command, a refused order or a history that finds no colony stops the rest of its line. What came before it stays done.
