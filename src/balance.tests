@@ -4,22 +4,25 @@ import ./algae { Kind }
 import ./games { Game }
 import ./places { Place, Zone }
 
-type Team = idle | only_gold | only_rust | matching
+type Team = idle | only_gold | only_tan | only_rust | any_kind | matching
 
-// The algae that a team wants in a zone.
-table wanted(team: Team, zone: Zone) -> Kind {
-  :only_gold or :idle | _      => :gold
-  :only_rust          | _      => :rust
-  :matching           | :flat  => :rust
-  :matching           | :crest => :tan
-  :matching           | :slope => :gold
+// Whether a team will cut a colony of this kind for a site in this zone.
+table wants(team: Team, zone: Zone, kind: Kind) -> Bool {
+  :only_gold | _      | :gold => true
+  :only_tan  | _      | :tan  => true
+  :only_rust | _      | :rust => true
+  :any_kind  | _      | _     => true
+  :matching  | :flat  | :rust => true
+  :matching  | :crest | :tan  => true
+  :matching  | :slope | :gold => true
+  _          | _      | _     => false
 }
 
-fn largest_parent(game: Game, kind: Kind, min_size: Int) -> Place? {
+fn largest_parent(game: Game, team: Team, site: Place, min_size: Int) -> Place? {
   parents = places.all().filter(place => {
     game.reef.at(place) is :coral(colony)
       and colony.size >= min_size
-      and colony.tissue.mix.dominant() == kind
+      and wants(team, site.zone(), colony.tissue.mix.dominant())
   })
 
   parents.max_by(place => game.reef.at(place).coral_size())
@@ -36,7 +39,7 @@ fn dive(edit game: Game, team: Team) -> Bool {
   if not (worst is some(weed) and coral_sides(game, weed) > 0) {
     for place in places.all() {
       if game.reef.at(place) is not :rock { continue }
-      parent = largest_parent(game, wanted(team, place.zone()), min_size: 18) else continue
+      parent = largest_parent(game, team, place, min_size: 18) else continue
       game.obey(:cut(parent, 10))
       game.obey(:plant(place))
       return true
@@ -73,15 +76,15 @@ fn seaweed_sides(game: Game, place: Place) -> Int {
   place.neighbors().count(neighbor => game.reef.at(neighbor) is :seaweed)
 }
 
-// A careful team cuts only one kind, plants away from seaweed, and clears first only where seaweed
-// touches two colonies. `fragment_size` is given the parent's size. Returns false if idle.
-fn careful_dive(edit game: Game, kind: Kind, fragment_size: fn(Int) -> Int) -> Bool {
+// A careful team plants away from seaweed, and clears first only where seaweed touches two
+// colonies. `fragment_size` is given the parent's size. Returns false if idle.
+fn careful_dive(edit game: Game, team: Team, fragment_size: fn(Int) -> Int) -> Bool {
   seaweed = places.all().filter(place => game.reef.at(place) is :seaweed)
   worst = seaweed.max_by(place => coral_sides(game, place))
   rock = places.all().filter(place => game.reef.at(place) is :rock)
   if not (worst is some(weed) and coral_sides(game, weed) >= 2)
       and rock.min_by(place => seaweed_sides(game, place)) is some(site)
-      and largest_parent(game, kind, min_size: 4) is some(parent) {
+      and largest_parent(game, team, site, min_size: 4) is some(parent) {
     game.obey(:cut(parent, fragment_size(game.reef.at(parent).coral_size())))
     game.obey(:plant(site))
     return true
@@ -91,23 +94,31 @@ fn careful_dive(edit game: Game, kind: Kind, fragment_size: fn(Int) -> Int) -> B
   true
 }
 
-fn careful_cover(seed: u64, kind: Kind, fragment_size: fn(Int) -> Int) -> Int {
+fn careful_cover(seed: u64, team: Team, fragment_size: fn(Int) -> Int) -> Int {
   var game = Game.new(seed)
   while not game.is_over() {
-    while game.dives_left > 0 and careful_dive(edit game, kind, fragment_size) {}
+    while game.dives_left > 0 and careful_dive(edit game, team, fragment_size) {}
     game.obey(:next)
   }
 
   game.reef.cover()
 }
 
-fn careful_wins(kind: Kind, fragment_size: fn(Int) -> Int) -> Int {
-  reached = List.filled_by(40, seed => careful_cover(u64(seed), kind, fragment_size))
+fn careful_wins(team: Team, fragment_size: fn(Int) -> Int) -> Int {
+  reached = List.filled_by(40, seed => careful_cover(u64(seed), team, fragment_size))
   reached.count(cover => cover >= games.goal_cover)
 }
 
-// This records the balance as it is, which README.md reports. It isn't a rule of the game.
-test "a careful team can restore the reef by cutting only gold, or only rust" {
-  expect careful_wins(:gold, size => size / 2) == 15
-  expect careful_wins(:rust, _ => 3) == 9
+fn half(size: Int) -> Int { size / 2 }
+
+// This records the balance as it is. It isn't a rule of the game.
+test "a careful team's wins on the seeds 0 to 39" {
+  (team, wins) =
+    each((Team.only_gold, 15), (Team.only_tan, 39), (Team.any_kind, 35), (Team.matching, 37))
+
+  expect careful_wins(team, half) == wins
+}
+
+test "a careful team's wins with tiny fragments of rust" {
+  expect careful_wins(:only_rust, _ => 3) == 9
 }
