@@ -28,7 +28,7 @@ These hold for every order that's given to `Game.obey`, which is the only way to
 - Cutting, planting and clearing change no other patch, and never change the total amount of coral.
 - A patch has room for one colony, by its type. Planting works only on bare rock, and no dive removes or replaces a colony.
 - A colony's algae after a year follow from its own mix, its own recent heat and its zone's water alone. That water is from the real summer, which the game then keeps for its report, and not from the forecast.
-- Its size follows from those algae, its old size, its zone and the seaweed that shared an edge with it when the year began. From the size that it would have reached, each white week takes 7% and each patch of seaweed 3, even if it fills its patch.
+- Its size follows from those algae, its old size, its zone and the seaweed that shared an edge with it when the year began. From the size that it would have reached, each white week takes 10% and each patch of seaweed 3, even if it fills its patch.
 - A colony dies just when its size comes to 0, and seaweed takes its patch. One with no white week and no seaweed beside it never dies. Coral never appears by itself, sand stays sand, and seaweed stays until it's cleared.
 - Each cut, planting, drop and year adds a true, dated record to the colony's history, and nothing is ever taken out. A dead colony is kept with its place and its last year's record.
 - A game has twenty summers, with at most five dives before each. An order is obeyed exactly when the rules allow it, so the way to the next summer is never barred. A refused order changes nothing.
@@ -51,7 +51,17 @@ The proofs start at a command, and stop before any text. Turning a typed line in
 
 The proofs about a year use the game's own formulas, so beyond the rules above, those are only tested. They are the zone of each row, its water in each week, the rates at which heat fades and algae die and multiply, that a year runs its 52 weeks in its water and adds up their food and white weeks, and how much a colony grows on that food. The starting reef, the odds that seaweed spreads, the warming trend, how hot a heatwave is, and that a seed repeats a game are only tested too.
 
-Scripted teams play whole games to test the balance. A simple team reaches the goal on some seeds by matching algae to depth, and falls short with only gold or only rust. But matching isn't needed to win: on the seeds 0 to 39, a more careful team reaches the goal 15 times by cutting only gold colonies, and 9 times by cutting only rust. Better play can beat those figures.
+Scripted teams play whole games to test the balance. On the seeds 0 to 39, a careful team that halves its parents wins this many games:
+
+| It cuts | Wins of 40 |
+|-|-:|
+| rust for the flat, tan for the crest and gold for the slope | 38 |
+| only tan | 12 |
+| only rust | 1 |
+| the biggest colony, of any kind | 1 |
+| only gold | 0 |
+
+Matching algae to depth also wins over twice as often as each of the others on other seeds, with tiny fragments, and for a simpler team. Better play can beat those figures.
 
 ## What's checked at run time
 

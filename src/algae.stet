@@ -16,8 +16,8 @@ pub type Heat = Int where 0 <= it <= 400
 // room, and `tolerance` is the most heat that it bears.
 pub table Kind | food: Percent | vigor: Percent | tolerance: Heat {
   gold         | 100           | 28             | 40
-  tan          | 72            | 21             | 80
-  rust         | 48            | 16             | 130
+  tan          | 64            | 21             | 80
+  rust         | 48            | 16             | 150
 }
 
 // Of any two kinds, the one that feeds its host better multiplies faster and bears less heat.

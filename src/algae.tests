@@ -58,7 +58,7 @@ test "a fresh coral feels the water's most heat" (warmth: Warmth) {
 
 test "a week, worked by hand" {
   mix = Mix { gold: 5000, tan: 2000, rust: 1000 }
-  expect mix.food() == 69
+  expect mix.food() == 67
 
   // The heat comes to 70 + 10, which tan just bears. Gold loses 42% and the others 2%, which leaves
   // 2900, 1960 and 980, and room for 4160.

@@ -64,7 +64,7 @@ fn covers(team: Team) -> List<Int> { List.filled_by(20, seed => final_cover(team
 
 test "a reef that's left alone stays ruined" { expect covers(:idle).all(cover => cover < 15) }
 
-test "a simple team can win by matching algae to depth, and falls short with one kind" {
+test "a simple team can win by matching algae to depth, and falls short with gold or rust" {
   matching = covers(:matching)
   one_kind = covers(each(:only_gold, :only_rust))
   expect matching.count(cover => cover >= games.goal_cover) >= 5
@@ -104,21 +104,32 @@ fn careful_cover(seed: u64, team: Team, fragment_size: fn(Int) -> Int) -> Int {
   game.reef.cover()
 }
 
-fn careful_wins(team: Team, fragment_size: fn(Int) -> Int) -> Int {
-  reached = List.filled_by(40, seed => careful_cover(u64(seed), team, fragment_size))
+// How many of the forty games from this seed on a careful team wins.
+fn careful_wins(team: Team, fragment_size: fn(Int) -> Int, first_seed: u64 = 0) -> Int {
+  reached = List.filled_by(40, game => careful_cover(first_seed + u64(game), team, fragment_size))
   reached.count(cover => cover >= games.goal_cover)
 }
 
 fn half(size: Int) -> Int { size / 2 }
 
-// This records the balance as it is. It isn't a rule of the game.
+// README.md reports these.
 test "a careful team's wins on the seeds 0 to 39" {
-  (team, wins) =
-    each((Team.only_gold, 15), (Team.only_tan, 39), (Team.any_kind, 35), (Team.matching, 37))
-
-  expect careful_wins(team, half) == wins
+  expect careful_wins(:only_gold, half) == 0
+  expect careful_wins(:only_tan, half) == 12
+  expect careful_wins(:only_rust, half) == 1
+  expect careful_wins(:any_kind, half) == 1
+  expect careful_wins(:matching, half) == 38
 }
 
 test "a careful team's wins with tiny fragments of rust" {
-  expect careful_wins(:only_rust, _ => 3) == 9
+  expect careful_wins(:only_rust, _ => 3) == 0
+}
+
+// The rule has to hold beyond the counts above, so this tries other seeds and other ways to play.
+test "matching algae to depth wins over twice as often as any one kind, or not looking" {
+  rival = each(Team.only_gold, Team.only_tan, Team.only_rust, Team.any_kind)
+  expect careful_wins(:matching, half, 40) > 2 * careful_wins(rival, half, 40)
+  expect careful_wins(:matching, _ => 3, 80) > 2 * careful_wins(rival, _ => 3, 80)
+  expect covers(:matching).count(cover => cover >= games.goal_cover)
+    > 2 * covers(rival).count(cover => cover >= games.goal_cover)
 }

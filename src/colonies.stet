@@ -14,7 +14,7 @@ const upkeep = 20
 pub const seaweed_toll = 3
 
 // The percent of a colony that starves in each week that it's bleached.
-const weekly_starvation = 7
+const weekly_starvation = 10
 
 // How a colony stood at the end of a summer. A size of 0 means that it died.
 pub data Survey {
@@ -76,7 +76,7 @@ pub fn Colony.cut(edit self, size: CoralSize, tag: Int, summer: Int) -> Colony {
 // A colony grows in proportion to its size, and a small one gets a head start.
 pub fn size_after(size: CoralSize, year: Outcome, zone: Zone, seaweed_sides: Size) -> Int {
   // No colony outgrows its losses, however large and well fed it is.
-  claim 0 <= result <= max(100 - 7 * year.weeks_bleached - 3 * seaweed_sides, 0)
+  claim 0 <= result <= max(100 - 10 * year.weeks_bleached - 3 * seaweed_sides, 0)
 
   growth = (year.food - upkeep) * zone.light * (size + 25) / 25_000
 
@@ -86,11 +86,11 @@ pub fn size_after(size: CoralSize, year: Outcome, zone: Zone, seaweed_sides: Siz
   max(grown * (100 - starved_percent) / 100 - seaweed_sides * seaweed_toll, 0)
 }
 
-// From the size that a colony would have reached, each white week takes 7%, and then each patch of
+// From the size that a colony would have reached, each white week takes 10%, and then each patch of
 // seaweed takes 3.
 claim every size: CoralSize, year: Outcome, zone: Zone, seaweed_sides: Size {
   unharmed = size_after(size, Outcome { ..year, weeks_bleached: 0 }, zone, 0)
-  starved = unharmed * max(100 - 7 * year.weeks_bleached, 0) / 100
+  starved = unharmed * max(100 - 10 * year.weeks_bleached, 0) / 100
   size_after(size, year, zone, seaweed_sides) == max(starved - 3 * seaweed_sides, 0)
 }
 

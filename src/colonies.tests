@@ -52,12 +52,12 @@ test "growth goes by spare food, light and size" {
 }
 
 test "a full colony can't outgrow starvation or seaweed" {
-  expect size_on(100, 90, :flat, 1, 0) == 93
+  expect size_on(100, 90, :flat, 1, 0) == 90
   expect size_on(100, 90, :flat, 0, 1) == 97
-  expect size_on(100, 80, :flat, 3, 2) == 73
+  expect size_on(100, 80, :flat, 3, 2) == 64
 }
 
-test "fifteen white weeks kill even a full colony" {
-  expect size_on(100, 60, :flat, 14, 0) == 2
-  expect size_on(100, 60, :flat, each(15, 52), 0) == 0
+test "ten white weeks kill even a full colony" {
+  expect size_on(100, 60, :flat, 9, 0) == 10
+  expect size_on(100, 60, :flat, each(10, 15, 52), 0) == 0
 }

@@ -53,8 +53,8 @@ test "a fragment's history runs from its cutting to its death" {
     Summer  Size  Heat  G%  T%  R%  Algae
          1    10        88   3   1  GGGGGGGGG.  cut from #1
          1                                      planted at B1
-         1     8  13.5   0   0   1  ..........  bleached, starved 6 wk, seaweed -3
-         2     0                                died, starved 27 wk, seaweed -3
+         1     4  15.5   0   0   1  ..........  bleached, starved 6 wk, seaweed -3
+         2     0                                died, starved 26 wk, seaweed -3
     """
 }
 

@@ -21,10 +21,10 @@ test "a cell shows color, growth and bleaching" {
   reef.cut(at("A1"), 10, 2)
   reef.plant(at("B1"), 2)
   expect first_cells(reef) == "G51++  G10*   ~~~    R21+"
-  reef.pass_year(Summer { ..mild, peak: 6 }, edit rng)
+  reef.pass_year(Summer { ..mild, peak: 2 }, edit rng)
   expect first_cells(reef) == "g75++  g18+   ~~~    R23+"
-  reef.pass_year(scorching, edit rng)
-  expect first_cells(reef) == "W58--  W13-   ~~~    r25+"
+  reef.pass_year(Summer { ..scorching, peak: 25 }, edit rng)
+  expect first_cells(reef) == "W40--  W8--   ~~~    r25+"
 }
 
 test "a healthy coral has a capital letter, a pale one a small one, and a white one W" {

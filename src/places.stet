@@ -9,9 +9,9 @@ pub type Row = Int where 0 <= it < rows
 
 // `warmth` is added to a summer's peak, in tenths of a degree. `light` scales growth, in percent.
 pub table Zone | warmth: Int | light: Int {
-  flat         | 6           | 115
+  flat         | 10          | 115
   crest        | 0           | 100
-  slope        | -6          | 75
+  slope        | -12         | 75
 }
 
 pub data Place { column: Column, row: Row }

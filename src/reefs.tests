@@ -73,7 +73,7 @@ test "seaweed mostly spreads from seaweed, and never onto sand or a living colon
 
 test "a colony lives on at the smallest size" {
   var reef = small_reef(), rng = random.new(1)
-  (size, growth) = each((2, 2), (3, 3))
+  (size, growth) = each((2, 2), (3, 2))
   reef.cut(at("D1"), size, 1)
   reef.plant(at("B1"), 1)
   reef.pass_year(mild, edit rng)

@@ -8,16 +8,15 @@ import ./weather { Summer, last_summer }
 
 pub fn heat_text(heat: Heat) -> Text { "{heat / 10}.{heat % 10}" }
 
-// One line for each zone, with its heat and the algae that can't bear it.
-fn heat_by_zone(summer: Summer) -> Text {
-  lines = Zone.all.map(zone => {
-    heat = algae.most_heat(summer.water(zone))
-    hurt = Kind.all.filter(kind => heat > kind.tolerance).map(kind => kind.name)
-    warning = if hurt.is_empty() { "" } else { "  too hot for {hurt.join(", ")}" }
-    "  {zone.name.pad_end(5)} {heat_text(heat).pad_start(4)}{warning}"
-  })
+// A zone's heat, and the algae that can't bear it.
+fn heat_line(zone: Zone, heat: Heat) -> Text {
+  hurt = Kind.all.filter(kind => heat > kind.tolerance).map(kind => kind.name)
+  warning = if hurt.is_empty() { "" } else { "  too hot for {hurt.join(", ")}" }
+  "  {zone.name.pad_end(5)} {heat_text(heat).pad_start(4)}{warning}"
+}
 
-  lines.join("\n")
+fn heat_by_zone(summer: Summer) -> Text {
+  Zone.all.map(zone => heat_line(zone, algae.most_heat(summer.water(zone)))).join("\n")
 }
 
 fn count_in(reef: Reef, condition: Condition) -> Int {

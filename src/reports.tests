@@ -6,12 +6,15 @@ expect heat_text(0) == "0.0" and heat_text(135) == "13.5"
 expect verdict(70).starts_with("The reef is back") and not verdict(69).contains("is back")
 
 test "each zone's heat names the algae that it drives out" {
-  expect heat_by_zone(Summer { ..mild, peak: 18 }).lines() == [
-    "  flat  10.7  too hot for gold, tan",
-    "  crest  7.8  too hot for gold",
+  expect heat_by_zone(Summer { ..mild, peak: 24 }).lines() == [
+    "  flat  15.5  too hot for gold, tan, rust",
+    "  crest 10.7  too hot for gold, tan",
     "  slope  5.1  too hot for gold",
   ]
-  expect not heat_by_zone(Summer { ..mild, peak: 0 }).contains("too hot")
+
+  // Even the coolest summer is too hot for gold on the flat.
+  expect heat_by_zone(Summer { ..mild, peak: 0 }).lines()
+    == ["  flat   4.3  too hot for gold", "  crest  0.0", "  slope  0.0"]
 }
 
 test "bleaching is counted, and a death is news only in its own summer" {
@@ -62,13 +65,13 @@ test "the forecast that's shown is for the coming summer, and isn't its real hea
   expect status(game).lines().last_items(6) == [
     "Coral covers 3% of the rock (goal 70%). Colonies: 6 healthy, 0 pale, 0 bleached.",
     "Heat forecast for summer 1 of 20:",
-    "  flat   5.6  too hot for gold",
+    "  flat   7.4  too hot for gold",
     "  crest  2.7",
-    "  slope  0.1",
+    "  slope  0.0",
     "5 dives left.",
   ]
   game.obey(:next)
-  expect season(game).lines()[2] == "  flat   5.1  too hot for gold"
+  expect season(game).lines()[2] == "  flat   6.9  too hot for gold"
 }
 
 test "each season names just the colonies that it killed" (seed: u64) {
@@ -87,6 +90,6 @@ test "each season names just the colonies that it killed" (seed: u64) {
 }
 
 test "heat that a kind just bears isn't called too hot for it" {
-  expect heat_by_zone(Summer { ..mild, peak: 29 }).lines()[1]
-    == "  crest 13.0  too hot for gold, tan"
+  expect heat_line(:crest, 150) == "  crest 15.0  too hot for gold, tan"
+  expect heat_line(:crest, 151) == "  crest 15.1  too hot for gold, tan, rust"
 }

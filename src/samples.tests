@@ -6,7 +6,7 @@ import ./weather { Summer }
 
 pub const golden = Mix { gold: 8800, tan: 300, rust: 100 }
 pub const rusty = Mix { gold: 100, tan: 300, rust: 8400 }
-pub const mild = Summer { number: 1, peak: 4, forecast: 4 }
+pub const mild = Summer { number: 1, peak: 0, forecast: 0 }
 pub const scorching = Summer { number: 1, peak: 24, forecast: 24 }
 
 pub fn at(name: Str) -> Place { places.parse(name) else panic("no such place") }

@@ -27,6 +27,11 @@ test "each order is confirmed" {
   ]
 }
 
+test "README.md's first turn is obeyed from start to end" {
+  texts = say("list; cut C4 15; plant D6; cut H2; plant E3; clear B4 D4 C5; next; history D6")
+  expect texts.size == 10 and texts[9].starts_with("Colony #7, at D6 on the slope")
+}
+
 test "each refusal says why" {
   expect say("cut a1") == ["There's no coral at A1."]
   expect say("cut c4 45") == ["C4 is only size 45, and a cut has to leave some of it."]
@@ -125,10 +130,10 @@ test "histories date each dive by the summer that follows it" {
 
 test "a long history is printed whole" {
   var game = Game.new(1)
-  for _ in 0..20 { _ = reply_to(edit game, "cut f2 1; drop; next") }
+  for _ in 0..20 { _ = reply_to(edit game, "cut f6 1; drop; next") }
 
   // After its title and headings, it has the day that it was found, and then each cut and summer.
-  rows = reply_to(edit game, "history #1").texts[0].lines()[2..].map(row => "{row}")
+  rows = reply_to(edit game, "history #6").texts[0].lines()[2..].map(row => "{row}")
   expect rows.map(row => row[..6].trim().to_int()) == List.filled_by(41, row => some((row + 1) / 2))
 }
 

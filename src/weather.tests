@@ -13,6 +13,8 @@ test "deeper water is never warmer, and only summer is warm at all" (summer: Sum
 
   expect summer.water(:flat)[..40].all(warmth => warmth == 0)
   expect summer.water(:crest).max() == summer.peak
+  expect summer.water(:flat).max() == summer.peak + 10
+  expect summer.water(:slope).max() == max(summer.peak - 12, 0)
 }
 
 test "neither the first summer nor the last is a heatwave" (seed: u64) {
