@@ -41,6 +41,7 @@ And these hold of the algae, the weather and the logbook:
 - A week that's too hot for a kind always drives some of it out: at least 1% for each tenth of a degree-week too many, up to 60%. A week that every kind bears never pales a healthy coral.
 - In a pale or white coral, every kind that bears the week's heat multiplies. A hotter week never leaves less of a kind that still bears it.
 - Summers 1 to 5, 6 to 10, 11 to 15 and 16 to 20 each have exactly one heatwave. It's never the first summer or the last, and two never come in a row. A forecast peak is within 0.3 degrees of the real one, and no order changes the weather.
+- The coming summer's forecast and each past summer are marked as a heatwave just when the real summer is one, however low or high the forecast is. Printing that mark in their headings is only tested.
 - Each tag that's been given out is on exactly one colony, living or lost, and finds a history.
 - Asking for a history, the list, the map or help changes nothing, and is refused only if no such colony is there.
 - No index, division, overflow or range can fail in the game's own code, so a mix never overfills its coral. That leaves out plain counts, such as the next tag, which no game could take past 64 bits.

@@ -40,6 +40,7 @@ pub fn Game.is_over(self) -> Bool { @summers_passed == last_summer }
 
 pub fn Game.past_summers(self) -> [Summer] {
   claim result.size == @summers_passed and result.is_prefix_of(@summers)
+  claim every summer in result { summer.is_called_heatwave == summer.is_heatwave() }
 
   @summers[..@summers_passed]
 }
@@ -49,6 +50,11 @@ pub fn Game.forecast(self) -> Summer? {
   claim (result is none) == (@summers_passed == 20)
   claim if result is some(told) {
     told.number == @summers_passed + 1 and -3 <= told.peak - @summers[@summers_passed].peak <= 3
+  }
+
+  // The word heatwave goes by the real summer, however low or high its forecast is.
+  claim if result is some(told) {
+    told.is_called_heatwave == @summers[@summers_passed].is_heatwave()
   }
 
   summer = try @summers.get(@summers_passed)

@@ -19,6 +19,11 @@ fn heat_by_zone(summer: Summer) -> Text {
   Zone.all.map(zone => heat_line(zone, algae.most_heat(summer.water(zone)))).join("\n")
 }
 
+fn forecast(summer: Summer) -> Text {
+  warning = if summer.is_called_heatwave { " (a heatwave)" } else { "" }
+  "Heat forecast for summer {summer.number} of {last_summer}{warning}:\n{heat_by_zone(summer)}"
+}
+
 fn count_in(reef: Reef, condition: Condition) -> Int {
   reef.patches.count(
     patch => patch is :coral(colony) and colony.tissue.mix.condition() == condition
@@ -57,7 +62,7 @@ fn verdict(cover: Int) -> Str {
 // The map, and what the player needs in order to choose the next dive.
 pub fn status(game: Game) -> Text {
   ahead = if game.forecast() is some(summer) {
-    "Heat forecast for summer {summer.number} of {last_summer}:\n{heat_by_zone(summer)}\n{boat(game)}"
+    "{forecast(summer)}\n{boat(game)}"
   } else {
     "After {last_summer} summers, the boat comes home.\n{verdict(game.reef.cover())}"
   }
@@ -77,7 +82,8 @@ pub fn season(game: Game) -> Text {
   require game.summers_passed > 0
 
   summer = game.past_summers()[game.summers_passed - 1]
-  var news = "=== Summer {summer.number} ===\nThe heat reached:\n{heat_by_zone(summer)}\n"
+  label = if summer.is_called_heatwave { ": a heatwave" } else { "" }
+  var news = "=== Summer {summer.number}{label} ===\nThe heat reached:\n{heat_by_zone(summer)}\n"
   dead = deaths(game.reef, summer)
   if not dead.is_empty() { news.add("Died: {dead.join(", ")}.\n") }
   "{news}\n{status(game)}"

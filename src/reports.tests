@@ -34,9 +34,40 @@ test "every season has a map, and then a forecast or the verdict" {
   for number in 1..=20 {
     game.obey(:next)
     report = season(game)
-    expect report.starts_with("=== Summer {number} ===") and report.contains(maps.draw(game.reef))
+    label = if number is 4 | 6 | 14 | 18 { ": a heatwave" } else { "" }
+    expect report.starts_with("=== Summer {number}{label} ===")
+    expect report.contains(maps.draw(game.reef))
     expect report.contains("forecast for summer {number + 1} of 20") == (number < 20)
     expect report.ends_with(if number < 20 { "5 dives left." } else { "where the reef was." })
+  }
+}
+
+test "seed 1 forecasts four heatwaves, and a summer isn't one for having a high forecast" {
+  var game = Game.new(1)
+  for number in 1..=20 {
+    expect status(game).contains("heatwave") == (number is 4 | 6 | 14 | 18)
+    if number == 5 {
+      expect status(game).contains("of 20:\n  flat   9.2  too hot for gold, tan\n")
+    }
+
+    game.obey(:next)
+  }
+}
+
+test "the forecast and the report call a summer a heatwave just when it is one" (seed: u64) {
+  var game = Game.new(seed)
+  for number in 1..=20 {
+    before = status(game)
+    game.obey(:next)
+    headings = [before.lines().last_items(5)[0], season(game).lines()[0]].map(line => "{line}")
+
+    // A heatwave's real peak is at least 0.8 degrees above the warming trend.
+    if game.past_summers()[number - 1].peak >= 6 + number * 2 / 5 + 8 {
+      expect headings[0] == "Heat forecast for summer {number} of 20 (a heatwave):"
+      expect headings[1] == "=== Summer {number}: a heatwave ==="
+    } else {
+      expect headings == ["Heat forecast for summer {number} of 20:", "=== Summer {number} ==="]
+    }
   }
 }
 

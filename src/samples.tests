@@ -6,8 +6,8 @@ import ./weather { Summer }
 
 pub const golden = Mix { gold: 8800, tan: 300, rust: 100 }
 pub const rusty = Mix { gold: 100, tan: 300, rust: 8400 }
-pub const mild = Summer { number: 1, peak: 0, forecast: 0 }
-pub const scorching = Summer { number: 1, peak: 24, forecast: 24 }
+pub const mild = Summer { number: 1, peak: 0, forecast: 0, is_called_heatwave: false }
+pub const scorching = Summer { number: 1, peak: 24, forecast: 24, is_called_heatwave: true }
 
 pub fn at(name: Str) -> Place { places.parse(name) else panic("no such place") }
 

@@ -10,7 +10,8 @@ pub type SummerNumber = Int where 1 <= it <= last_summer
 // The warmth of a summer's hottest week on the crest, in tenths of a degree.
 pub type Peak = Int where 0 <= it <= 40
 
-pub data Summer { number: SummerNumber, peak: Peak, forecast: Peak }
+// The word heatwave is stored, since a forecast has to give it without knowing the real peak.
+pub data Summer { number: SummerNumber, peak: Peak, forecast: Peak, is_called_heatwave: Bool }
 
 // How far a forecast can be from the real peak.
 pub const forecast_error = 3
@@ -27,9 +28,11 @@ const stretch = 5
 const earliest_heatwave = 2
 
 // A heatwave is told by its heat: more than 0.2 degrees above the warming trend.
-spec fn Summer.is_heatwave(self) -> Bool { @peak > 6 + @number * 2 / 5 + 2 }
+pub spec fn Summer.is_heatwave(self) -> Bool { @peak > 6 + @number * 2 / 5 + 2 }
 
-spec fn Summer.is_well_forecast(self) -> Bool { -3 <= @forecast - @peak <= 3 }
+spec fn Summer.is_well_forecast(self) -> Bool {
+  -3 <= @forecast - @peak <= 3 and @is_called_heatwave == @is_heatwave()
+}
 
 // How many of the five summers from this index on are heatwaves.
 spec fn heatwaves_from(summers: [Summer], start: Int) -> Int {
@@ -94,7 +97,8 @@ fn draw_summer(number: SummerNumber, has_heatwave: Bool, edit rng: random.Rng) -
 
   usual = 6 + number * 2 / 5
   peak = usual + if has_heatwave { rng.between(8, 12) } else { rng.between(-3, 2) }
-  Summer { number, peak, forecast: peak + rng.between(-forecast_error, forecast_error) }
+  forecast = peak + rng.between(-forecast_error, forecast_error)
+  Summer { number, peak, forecast, is_called_heatwave: has_heatwave }
 }
 
 // The water in a zone through the year that ends with this summer.

@@ -44,7 +44,7 @@ test "over many games, the weather takes every value that it may, and no other" 
 test "the heat that's forecast is within 1.6 degree-weeks of the real heat" {
   var worst = 0
   for peak in 0..=40 - forecast_error {
-    real = Summer { number: 1, peak, forecast: peak }
+    real = Summer { number: 1, peak, forecast: peak, is_called_heatwave: false }
     told = Summer { ..real, peak: peak + forecast_error }
     for zone in Zone.all {
       worst = max(worst, algae.most_heat(told.water(zone)) - algae.most_heat(real.water(zone)))
