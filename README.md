@@ -18,7 +18,7 @@ Leave out `--seed` for a new reef and new weather. With seed 1, a first turn cou
     next
     history D6
 
-`next` lets a year pass and prints the map. There, `G52+` is a gold colony of size 52 that grew, `t30-` is a pale tan one that shrank, and `W` is bleached white. `help` explains the rest, and `quit` leaves. Games aren't saved.
+`next` lets a year pass and prints the map. There, `G52+` is a gold colony of size 52 that grew, `t30-` is a pale tan one that shrank, and `W` is bleached white. The forecast says when a heatwave is coming, and a line under the map names the white coral that may starve further next year. `help` explains the rest, and `quit` leaves. Games aren't saved.
 
 ## What's proved
 
@@ -48,7 +48,7 @@ And these hold of the algae, the weather and the logbook:
 
 ## What's only tested
 
-The proofs start at a command, and stop before any text. Turning a typed line into commands is only tested, and so is that a slip stops the rest of its line. So are the exit codes and all that's printed: the map, the bars of algae, the heat in a report, the cover and the verdict. So is that a printed history shows the right colony, and all of its records. A forecast is shown as the heat that builds up, and not as a peak, and it's only tested that this is within 1.6 degree-weeks of the real heat.
+The proofs start at a command, and stop before any text. Turning a typed line into commands is only tested, and so is that a slip stops the rest of its line. So are the exit codes and all that's printed: the map, the bars of algae, the heat in a report, the cover, the warning about white coral and the verdict. So is that a printed history shows the right colony, and all of its records. A forecast is shown as the heat that builds up, and not as a peak, and it's only tested that this is within 1.6 degree-weeks of the real heat.
 
 The proofs about a year use the game's own formulas, so beyond the rules above, those are only tested. They are the zone of each row, its water in each week, the rates at which heat fades and algae die and multiply, that a year runs its 52 weeks in its water and adds up their food and white weeks, and how much a colony grows on that food. The starting reef, the odds that seaweed spreads, the warming trend, how hot a heatwave is, and that a seed repeats a game are only tested too.
 

@@ -2,7 +2,7 @@
 import ./algae { Condition, Heat, Kind }
 import ./games { Game, goal_cover }
 import ./maps
-import ./places { Zone }
+import ./places { Place, Zone }
 import ./reefs { Reef }
 import ./weather { Summer, last_summer }
 
@@ -24,15 +24,23 @@ fn forecast(summer: Summer) -> Text {
   "Heat forecast for summer {summer.number} of {last_summer}{warning}:\n{heat_by_zone(summer)}"
 }
 
-fn count_in(reef: Reef, condition: Condition) -> Int {
-  reef.patches.count(
-    patch => patch is :coral(colony) and colony.tissue.mix.condition() == condition
-  )
+// Where the colonies in this condition are, in the order of the list.
+fn places_in(reef: Reef, condition: Condition) -> List<Place> {
+  places.all().filter(place => {
+    reef.at(place) is :coral(colony) and colony.tissue.mix.condition() == condition
+  })
 }
 
 fn census(reef: Reef) -> Text {
-  counts = Condition.all.map(condition => "{count_in(reef, condition)} {condition.name}")
+  counts = Condition.all.map(condition => "{places_in(reef, condition).size} {condition.name}")
   "Coral covers {reef.cover()}% of the rock (goal {goal_cover}%). Colonies: {counts.join(", ")}."
+}
+
+// A whole line, or nothing if no colony is white.
+fn starvation_warning(reef: Reef) -> Text {
+  white = places_in(reef, :bleached).map(place => "{place}")
+  if white.is_empty() { return "" }
+  "White coral may starve further next year: {white.join(", ")}.\n"
 }
 
 pub fn boat(game: Game) -> Text {
@@ -62,7 +70,7 @@ fn verdict(cover: Int) -> Str {
 // The map, and what the player needs in order to choose the next dive.
 pub fn status(game: Game) -> Text {
   ahead = if game.forecast() is some(summer) {
-    "{forecast(summer)}\n{boat(game)}"
+    "{starvation_warning(game.reef)}{forecast(summer)}\n{boat(game)}"
   } else {
     "After {last_summer} summers, the boat comes home.\n{verdict(game.reef.cover())}"
   }

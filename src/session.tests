@@ -128,6 +128,73 @@ test "histories date each dive by the summer that follows it" {
     """
 }
 
+const to_first_heatwave = "cut C4 20; plant B1; cut F2 7; plant A1; next; next; next; next"
+
+fn cell_at(report: Str, name: Str) -> Text {
+  place = at(name)
+  row = report.lines().first_where(line => line.starts_with("{place.row + 1}  "))
+    else panic("there's no map")
+  row[3 + 7 * place.column..10 + 7 * place.column].trim_end()
+}
+
+fn line_after_cover(report: Str) -> Text {
+  lines = report.lines()
+  cover = lines.find_where(line => line.starts_with("Coral covers")) else panic("there's no cover")
+  lines[cover + 1]
+}
+
+test "a heatwave's report warns of the coral that it left white, and so does the map" {
+  texts = say("{to_first_heatwave}; map")
+  (report, map) = (texts[7], texts[8])
+  expect report.trim_start().lines()[..5] == [
+    "=== Summer 4: a heatwave ===",
+    "The heat reached:",
+    "  flat  12.0  too hot for gold, tan",
+    "  crest  7.4  too hot for gold",
+    "  slope  1.9",
+  ]
+  expect ["A1", "B1", "H2", "C4", "D5"].map(name => cell_at(report, name))
+    == ["R21+", "W22-", "W12--", "W20--", "G91="]
+  expect line_after_cover(each(report, map))
+    == "White coral may starve further next year: B1, H2, C4."
+}
+
+test "a white fragment is warned of once it's planted" {
+  texts = say("{to_first_heatwave}; cut B1 5; map; plant C1; map")
+  expect line_after_cover(texts[9]) == "White coral may starve further next year: B1, H2, C4."
+  expect line_after_cover(texts[11]) == "White coral may starve further next year: B1, C1, H2, C4."
+}
+
+test "a year later the white coral has died or has its color, and there's no warning" {
+  report = say("{to_first_heatwave}; next").last() else panic("there's no answer")
+  expect report.starts_with("\n=== Summer 5 ===\n")
+  expect report.lines().has("Died: #2 at H2, #3 at C4.") and not report.contains("White coral")
+}
+
+test "after the last summer, white coral is counted but has no next year to be warned of" {
+  texts = say("{"next;".repeat(19)} clear E2; cut F6 40; plant E2; next; map")
+  report = texts[each(22, 23)]
+  expect cell_at(report, "E2") == "W28--" and report.contains(" 1 bleached.\n")
+  expect not report.contains("next year")
+}
+
+test "the warning names just the colonies that the list calls bleached" (seed: u64) {
+  var game = Game.new(seed)
+  while not game.is_over() {
+    rows = histories.list(game.reef)
+    white = rows.lines().filter(row => row.ends_with("bleached")).map(row => "{row[..2]}")
+    map = reports.status(game)
+    if white.is_empty() {
+      expect not map.contains("White coral")
+    } else {
+      expect line_after_cover(map)
+        == "White coral may starve further next year: {white.join(", ")}."
+    }
+
+    game.obey(:next)
+  }
+}
+
 test "a long history is printed whole" {
   var game = Game.new(1)
   for _ in 0..20 { _ = reply_to(edit game, "cut f6 1; drop; next") }
