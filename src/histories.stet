@@ -28,8 +28,15 @@ fn mix_bar(mix: Mix) -> Text {
 
 fn percents(mix: Mix) -> List<Text> { Kind.all.map(kind => "{mix.share(kind) * 100 / capacity}") }
 
+// How a colony ended its year. "Healthy" beside weeks of starving would look like a mistake.
+fn ending(survey: Survey) -> Str {
+  if survey.size == 0 { return "died" }
+  condition = survey.mix.condition()
+  if condition is :healthy and survey.weeks_bleached > 0 { "recovered" } else { condition.name }
+}
+
 fn survey_notes(survey: Survey) -> Text {
-  var notes: List<Text> = [if survey.size == 0 { "died" } else { survey.mix.condition().name }]
+  var notes: List<Text> = [ending(survey)]
   if survey.weeks_bleached > 0 { notes.push("starved {survey.weeks_bleached} wk") }
   if survey.seaweed_sides > 0 { notes.push("seaweed -{survey.seaweed_sides * seaweed_toll}") }
   notes.join(", ")

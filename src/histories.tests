@@ -25,7 +25,7 @@ test "a bar is true to its mix" (mix: Mix) {
   expect (1000 * bar.count(".") - (10_000 - mix.total())).abs() <= 500
 }
 
-test "even one white week is noted" {
+test "even one white week is noted, and a colony that ends such a year healthy has recovered" {
   seen = Survey {
     size: 9,
     growth: -1,
@@ -35,7 +35,12 @@ test "even one white week is noted" {
     seaweed_sides: 0,
   }
 
-  expect survey_notes(seen) == "healthy, starved 1 wk"
+  expect survey_notes(seen) == "recovered, starved 1 wk"
+  expect survey_notes(Survey { ..seen, seaweed_sides: 2 }) == "recovered, starved 1 wk, seaweed -6"
+  expect survey_notes(Survey { ..seen, weeks_bleached: 0 }) == "healthy"
+  expect survey_notes(Survey { ..seen, size: 0 }) == "died, starved 1 wk"
+  expect survey_notes(Survey { ..seen, mix: Mix { ..golden, gold: 6599 } }) == "pale, starved 1 wk"
+  expect survey_notes(Survey { ..seen, mix: Mix { ..golden, gold: 0 } }) == "bleached, starved 1 wk"
 }
 
 test "a fragment's history runs from its cutting to its death" {

@@ -171,6 +171,19 @@ test "a year later the white coral has died or has its color, and there's no war
   expect report.lines().has("Died: #2 at H2, #3 at C4.") and not report.contains("White coral")
 }
 
+test "a history says that a colony recovered, while the list and the counts call it healthy" {
+  texts = say("{to_first_heatwave}; next; list; history #7")
+  years = texts[10].lines().last_items(4).map(row => "{row[..12]}{row[42..]}")
+  expect years == [
+    "     2    18  pale, starved 5 wk",
+    "     3    25  healthy",
+    "     4    22  bleached, starved 3 wk",
+    "     5    10  recovered, starved 6 wk",
+  ]
+  expect texts[9].lines().any(row => row.starts_with("B1   #7") and row.ends_with("  healthy"))
+  expect texts[8].contains("Colonies: {texts[9].count("healthy")} healthy,")
+}
+
 test "after the last summer, white coral is counted but has no next year to be warned of" {
   texts = say("{"next;".repeat(19)} clear E2; cut F6 40; plant E2; next; map")
   report = texts[each(22, 23)]
