@@ -4,7 +4,7 @@ import ./colonies { seaweed_toll }
 import ./commands { usual_fragment_size }
 import ./games { dives_per_summer, goal_cover }
 import ./reports { heat_text }
-import ./weather { last_summer }
+import ./weather { forecast_error, forecast_heat_error, last_summer }
 
 fn kinds() -> Text {
   lines = Kind.all.map(kind => {
@@ -30,6 +30,9 @@ pub fn welcome(seed: u64) -> Text {
 }
 
 pub fn instructions() -> Text {
+  // Both are in tenths.
+  peak_error = heat_text(forecast_error)
+  heat_error = heat_text(forecast_heat_error)
   """
     cut C4 [SIZE]    Cut a fragment, of size {usual_fragment_size} unless you say, into the tub. 1 dive.
     plant D2 ...     Plant the tub's oldest fragment on bare rock. Free.
@@ -47,6 +50,8 @@ pub fn instructions() -> Text {
     - A fragment starts with its parent's algae, and the parent shrinks by its size.
     - Heat is in degree-weeks. It builds up through a summer and fades afterward.
       Summers are getting warmer, and some bring a heatwave.
+    - A forecast can be wrong, too high or too low, by up to {heat_error} degree-weeks
+      ({peak_error} degrees at summer's peak). It always knows if a heatwave is coming.
     - The flat is bright and hot. The slope is cool, but corals grow slowly there.
     - A coral that loses its algae turns pale, and then white. A white one starves
       until the algae that are left fill it again, which can take into next year.

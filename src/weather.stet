@@ -16,6 +16,9 @@ pub data Summer { number: SummerNumber, peak: Peak, forecast: Peak, is_called_he
 // How far a forecast can be from the real peak.
 pub const forecast_error = 3
 
+// The most that this comes to in the heat that's shown. A test works it out from the water.
+pub const forecast_heat_error = 16
+
 // The warmth of each week of summer, as a percent of the peak. The year ends with these weeks.
 const summer_curve = [10, 25, 45, 65, 80, 92, 100, 100, 92, 80, 65, 45]
 

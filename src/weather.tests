@@ -51,5 +51,5 @@ test "the heat that's forecast is within 1.6 degree-weeks of the real heat" {
     }
   }
 
-  expect worst == 16
+  expect worst == 16 and worst == forecast_heat_error
 }
