@@ -1,5 +1,9 @@
 # Notes
 
+## Open questions
+- Should the year that a colony dies show its heat, if it was shaded? A death's row has never shown heat, so it still doesn't. Its notes do end with `shaded`.
+- Is `exit` a name of its own? It's taken as another word for `quit`, so `exit now` answers `Type it like this: quit`.
+
 ## Rules that must always hold
 1. A fragment starts with its parent's mix of algae.
 2. Cutting reduces the parent by exactly the fragment's size, so no dive makes or loses coral.
@@ -7,8 +11,10 @@
 4. A colony's bleaching depends on its own mix and recent heat, and on nothing else.
 5. The algae that grow coral fastest cope worst with heat, and what heat drives out leaves room for hardier kinds.
 6. I get twenty summers, and one boat's dives in each. An order that's refused costs me nothing.
-7. A team that matches algae to depth wins far more often than the same team cutting any one kind, or cutting without looking.
+7. A team that matches algae to depth wins far more often than the same team cutting any one kind, or cutting without looking. That holds with shade and in hot seas too.
 8. A summer is called a heatwave just when it is one, both in its forecast and in its report.
+9. Shade changes only the heat and light of the patches that it covers, for one year. Every other patch ends that year exactly as it would have without it.
+10. No more cloths are ever up than the boat has, and rigging or taking one in never changes any coral or gains a dive.
 
 ## Other rules
 - A season is one yearly turn: the team dives, the cool months pass, and then a summer does. The map shows the reef at that summer's end, when bleaching is at its worst.
@@ -16,7 +22,15 @@
 - The reef has 60 patches, of which 10 are sand and don't count toward cover. Rows 1 and 2 are the hot, bright flat, 3 and 4 the crest, and 5 and 6 the cool, dim slope. A summer's peak is 1.0 degrees warmer on the flat than on the crest, and 1.2 cooler on the slope.
 - Gold feeds 100 and bears heat up to 4.0, tan feeds 64 and bears 8.0, and rust feeds 48 and bears 15.0.
 - A colony's size is the percent of its patch that it covers, from 1 to 100. Coral never spreads to another patch by itself.
-- A cut takes a dive, and so does clearing one patch. Planting is free. Unused dives are lost.
+- A cut takes a dive, and so does clearing one patch or rigging one cloth. Planting is free, and so is taking a cloth in, which gives no dive back. Unused dives are lost.
+- A cloth can be centered on any patch, and shades it and the eight around it, as far as the map goes. Coral that's planted there later is shaded too. Every cloth comes back when the summer ends.
+- A shaded patch's summer peaks 0.8 degrees cooler than its zone's, never below zero, and it gets half its zone's light, rounded down. Overlapping cloths do no more than one.
+- `shade` is refused for a finished game, no dives, a cloth that's already centered there, or no cloth left, in that order. `unshade` has to name a cloth's center.
+- While any cloth is up, the boat's line names the centers before the tub, in the order that they were rigged: `3 dives left. Cloths up: C4, H2.`
+- Every forecast ends with a line such as `  under shade: flat 9.2, crest 4.7, slope 0.0`. A report has it, with the real heat, just when a cloth was up through that summer, whatever it covered.
+- On the map, `^` directly follows the text of each shaded patch, and stands alone on sand. The columns don't move, so `G100++^` touches what's on its right.
+- In a history, a shaded year shows the heat that the colony met, and its notes end with `shaded`.
+- The boat has one cloth, or three in hot seas. There, each heatwave and its forecast peak 0.4 degrees higher, and the title ends `(seed 1, hot seas)`. A seed keeps its reef, its other summers, its heatwaves' years and its seaweed's dice.
 - A fragment can be any size that leaves some of its parent, and is 10 by default. It carries its parent's recent heat too.
 - Fragments wait in the tub, and leave it oldest first. A summer can't pass until they're all planted or dropped.
 - A coral is pale when algae fill less than 70% of it, and white below 35%. Each white week starves away 10% of it, and those weeks can run on into the next year.
@@ -29,5 +43,6 @@
 - A forecast is within 0.3 degrees of the real peak, which can come to 1.6 degree-weeks of the heat that's shown. Help says so.
 - A bar of algae has a letter for each tenth of the coral that's filled. A larger share never has fewer letters than a smaller one.
 - Every colony has a tag that's never reused, which finds its history even after it has died or been dropped.
+- A command that takes no more words but is given some, such as `n 3`, does nothing, and answers with its full name: `Type it like this: next`. `help` ignores what follows it.
 - A mistyped command, a refused order or a history that finds no colony stops the rest of its line. What came before it stays done.
-- After the last summer, the map, the list and the histories can still be read. `quit` or the end of the input exits with 0, and a bad option or unreadable input with 2. Output that can't be written exits with 101, or with 141 if it's a closed pipe.
+- After the last summer, the map, the list and the histories can still be read. `quit`, `q`, `exit` or the end of the input exits with 0, and a bad option or unreadable input with 2. Output that can't be written exits with 101, or with 141 if it's a closed pipe.
