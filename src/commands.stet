@@ -40,13 +40,18 @@ pub fn parse(text: Str) -> Command {
     ["clear", _, ..] => :orders(words[1..].map(word => Order.clear(parse_place(word))))
     ["clear"] => fail Mistake.usage("clear D2")
     ["drop"] => :orders([:drop])
+    ["drop", ..] => fail Mistake.usage("drop")
     ["next" | "n"] => :orders([:next])
+    ["next" | "n", ..] => fail Mistake.usage("next")
     ["history" | "h", colony] => parse_history(colony)
     ["history" | "h", ..] => fail Mistake.usage("history C4, or history #3")
     ["list" | "l"] => :list
+    ["list" | "l", ..] => fail Mistake.usage("list")
     ["map" | "m"] => :map
+    ["map" | "m", ..] => fail Mistake.usage("map")
     ["help" | "?", ..] => :help
-    ["quit"] => :quit
+    ["quit" | "q" | "exit"] => :quit
+    ["quit" | "q" | "exit", ..] => fail Mistake.usage("quit")
     else => fail Mistake.unknown_command
   }
 }

@@ -16,7 +16,7 @@ test "one bad place refuses the whole command" { expect parse("clear a1 z9") fai
 
 test "other mistakes are told apart" {
   expect parse(each("cut", "cut a1 2 3", "plant", "clear", "history")) fails :usage(_)
-  expect parse(each("", "swim", "next 5", "drop 2")) fails :unknown_command
+  expect parse(each("", "swim", "swim 5")) fails :unknown_command
   expect parse("history z9") fails :bad_colony
 }
 

@@ -42,7 +42,7 @@ pub fn instructions() -> Text {
     history C4       Show a colony's life. A tag, such as #3, finds dead ones too.
     list             Show the algae in every living colony.
     map              Show the map and the forecast again.
-    quit             Leave. The game isn't saved.
+    quit             Leave, as q and exit do. The game isn't saved.
     Join commands with semicolons: cut C4; plant D2. Short forms are p, n, h, l, m.
 
     {kinds()}

@@ -56,6 +56,29 @@ test "each mistake says how to mend it" {
   expect say("plant") == ["Type it like this: plant D2"]
 }
 
+test "a command that takes no more words says its full name if it gets some, and does nothing" {
+  (word, name) = each(
+    ("drop", "drop"),
+    (each("next", "n"), "next"),
+    (each("list", "l"), "list"),
+    (each("map", "m"), "map"),
+    (each("quit", "q", "exit"), "quit"),
+  )
+
+  var game = Game.new(1)
+  _ = reply_to(edit game, "cut c4")
+  before = copy game
+  expect reply_to(edit game, "{word} {each("3", "it now")}; drop; next")
+    == Reply { texts: ["Type it like this: {name}"] }
+  expect (game.reef, game.summers_passed, game.dives_left) == (before.reef, 0, 4)
+}
+
+test "there are three ways to quit" {
+  var game = Game.new(1)
+  expect reply_to(edit game, each("quit", "q", "exit", "EXIT"))
+    == Reply { texts: [], has_quit: true }
+}
+
 test "looking shows what was asked for, and changes nothing" {
   var game = Game.new(1)
   _ = reply_to(edit game, "n; cut c4")
