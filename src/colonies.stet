@@ -1,6 +1,6 @@
 // One coral: how it's cut, how it grows or starves, and what it has been through.
 import ./algae { Heat, Mix, Outcome, Percent, Tissue, Weeks }
-import ./places { Place, Zone }
+import ./places { Exposure, Place }
 import ./weather { Summer }
 
 // A size is the percent of one patch of rock that a colony covers.
@@ -24,6 +24,7 @@ pub data Survey {
   peak_heat: Heat,
   weeks_bleached: Weeks,
   seaweed_sides: Size,
+  was_shaded: Bool = false,
 }
 
 pub type Event =
@@ -74,11 +75,11 @@ pub fn Colony.cut(edit self, size: CoralSize, tag: Int, summer: Int) -> Colony {
 }
 
 // A colony grows in proportion to its size, and a small one gets a head start.
-pub fn size_after(size: CoralSize, year: Outcome, zone: Zone, seaweed_sides: Size) -> Int {
+pub fn size_after(size: CoralSize, year: Outcome, exposure: Exposure, seaweed_sides: Size) -> Int {
   // No colony outgrows its losses, however large and well fed it is.
   claim 0 <= result <= max(100 - 10 * year.weeks_bleached - 3 * seaweed_sides, 0)
 
-  growth = (year.food - upkeep) * zone.light * (size + 25) / 25_000
+  growth = (year.food - upkeep) * exposure.light() * (size + 25) / 25_000
 
   // Growth stops at the patch's edge before the losses, so that a full colony suffers them too.
   grown = min(size + growth, full_size)
@@ -88,26 +89,27 @@ pub fn size_after(size: CoralSize, year: Outcome, zone: Zone, seaweed_sides: Siz
 
 // From the size that a colony would have reached, each white week takes 10%, and then each patch of
 // seaweed takes 3.
-claim every size: CoralSize, year: Outcome, zone: Zone, seaweed_sides: Size {
-  unharmed = size_after(size, Outcome { ..year, weeks_bleached: 0 }, zone, 0)
+claim every size: CoralSize, year: Outcome, exposure: Exposure, seaweed_sides: Size {
+  unharmed = size_after(size, Outcome { ..year, weeks_bleached: 0 }, exposure, 0)
   starved = unharmed * max(100 - 10 * year.weeks_bleached, 0) / 100
-  size_after(size, year, zone, seaweed_sides) == max(starved - 3 * seaweed_sides, 0)
+  size_after(size, year, exposure, seaweed_sides) == max(starved - 3 * seaweed_sides, 0)
 }
 
 // More food never leaves a colony smaller.
-claim every size: CoralSize, year: Outcome, zone: Zone, seaweed_sides: Size, more: Percent {
+claim every size: CoralSize, year: Outcome, exposure: Exposure, seaweed_sides: Size, more: Percent {
   if more >= year.food {
-    size_after(size, Outcome { ..year, food: more }, zone, seaweed_sides)
-      >= size_after(size, year, zone, seaweed_sides)
+    size_after(size, Outcome { ..year, food: more }, exposure, seaweed_sides)
+      >= size_after(size, year, exposure, seaweed_sides)
   }
 }
 
 // Food matters: 20 more of it always adds to an unharmed colony that has its upkeep and room to
-// grow.
-claim every size: CoralSize, year: Outcome, zone: Zone, more: Percent {
-  grown = size_after(size, year, zone, 0)
-  if year.weeks_bleached == 0 and year.food >= 20 and more >= year.food + 20 and grown < 100 {
-    size_after(size, Outcome { ..year, food: more }, zone, 0) > grown
+// grow. In the dim light under shade, that takes 26.
+claim every size: CoralSize, year: Outcome, exposure: Exposure, more: Percent {
+  grown = size_after(size, year, exposure, 0)
+  enough = if exposure.is_shaded { 26 } else { 20 }
+  if year.weeks_bleached == 0 and year.food >= 20 and more >= year.food + enough and grown < 100 {
+    size_after(size, Outcome { ..year, food: more }, exposure, 0) > grown
   }
 }
 
@@ -116,11 +118,11 @@ pub spec fn Colony.records_year(
   self,
   was: Colony,
   summer: Summer,
-  zone: Zone,
+  exposure: Exposure,
   seaweed_sides: Size,
 ) -> Bool {
-  year = was.tissue.after_year(summer.water(zone))
-  size = size_after(was.size, year, zone, seaweed_sides)
+  year = was.tissue.after_year(summer.water(exposure))
+  size = size_after(was.size, year, exposure, seaweed_sides)
   @history.last()?.event is some(:surveyed(seen))
     and @records(was, summer.number, :surveyed(seen))
     and seen.size == size
@@ -129,23 +131,29 @@ pub spec fn Colony.records_year(
     and seen.peak_heat == year.peak_heat
     and seen.weeks_bleached == year.weeks_bleached
     and seen.seaweed_sides == seaweed_sides
+    and seen.was_shaded == exposure.is_shaded
 }
 
 // Takes the colony through the year that ends with this summer. Returns false if it died.
-pub fn Colony.live_through(edit self, summer: Summer, zone: Zone, seaweed_sides: Size) -> Bool {
-  spec own_year = (old @tissue).after_year(summer.water(zone))
-  spec new_size = size_after(old @size, own_year, zone, seaweed_sides)
+pub fn Colony.live_through(
+  edit self,
+  summer: Summer,
+  exposure: Exposure,
+  seaweed_sides: Size,
+) -> Bool {
+  spec own_year = (old @tissue).after_year(summer.water(exposure))
+  spec new_size = size_after(old @size, own_year, exposure, seaweed_sides)
   claim @tissue == own_year.tissue
   claim @tag == old @tag
   claim result == (new_size > 0)
   claim if result { @size == new_size }
-  claim @records_year(old self, summer, zone, seaweed_sides)
+  claim @records_year(old self, summer, exposure, seaweed_sides)
 
   // Only bleaching or seaweed can kill a colony, however small it is.
   claim if own_year.weeks_bleached == 0 and seaweed_sides == 0 { result }
 
-  year = @tissue.after_year(summer.water(zone))
-  size = size_after(@size, year, zone, seaweed_sides)
+  year = @tissue.after_year(summer.water(exposure))
+  size = size_after(@size, year, exposure, seaweed_sides)
   @record(summer.number, :surveyed(Survey {
     size,
     growth: size - @size,
@@ -153,6 +161,7 @@ pub fn Colony.live_through(edit self, summer: Summer, zone: Zone, seaweed_sides:
     peak_heat: year.peak_heat,
     weeks_bleached: year.weeks_bleached,
     seaweed_sides,
+    was_shaded: exposure.is_shaded,
   }))
 
   @tissue = year.tissue

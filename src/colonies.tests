@@ -1,8 +1,9 @@
+import ./places { Zone }
 import ./samples { golden, mild, rusty, scorching }
 
 fn size_next_year(mix: Mix, summer: Summer, zone: Zone = :crest, seaweed_sides: Size = 0) -> Int {
   var colony = Colony.wild(1, 40, mix)
-  expect colony.live_through(summer, zone, seaweed_sides)
+  expect colony.live_through(summer, Exposure { zone }, seaweed_sides)
   expect colony.last_survey()?.growth == colony.size - 40
   colony.size
 }
@@ -28,19 +29,26 @@ test "dim light and seaweed slow a colony down" {
 
 test "a colony stops at the edge of its patch" {
   var colony = Colony.wild(1, 99, golden)
-  expect colony.live_through(mild, :crest, 0)
+  expect colony.live_through(mild, Exposure { zone: :crest }, 0)
   expect colony.size == 100
 }
 
 test "seaweed smothers a small fragment" {
   var colony = Colony.wild(1, 2, rusty)
-  expect not colony.live_through(mild, :crest, 4)
+  expect not colony.live_through(mild, Exposure { zone: :crest }, 4)
   expect colony.last_survey() is some(last) and last.size == 0 and last.growth == -2
 }
 
-fn size_on(size: CoralSize, food: Percent, zone: Zone, white_weeks: Int, seaweed: Size) -> Int {
+fn size_on(
+  size: CoralSize,
+  food: Percent,
+  zone: Zone,
+  white_weeks: Int,
+  seaweed: Size,
+  is_shaded: Bool = false,
+) -> Int {
   year = Outcome { tissue: Tissue { mix: golden }, food, peak_heat: 0, weeks_bleached: white_weeks }
-  size_after(size, year, zone, seaweed)
+  size_after(size, year, Exposure { zone, is_shaded }, seaweed)
 }
 
 test "growth goes by spare food, light and size" {
@@ -49,6 +57,10 @@ test "growth goes by spare food, light and size" {
   expect size_on(1, 90, :crest, 0, 0) == 8
   expect size_on(75, 20, :crest, 0, 0) == 75
   expect size_on(75, 0, :crest, 0, 0) == 67
+}
+
+test "shade halves the light that a colony grows on" {
+  expect Zone.all.map(zone => size_on(25, 90, zone, 0, 0, is_shaded: true)) == [32, 32, 30]
 }
 
 test "a full colony can't outgrow starvation or seaweed" {

@@ -109,7 +109,7 @@ pub fn Game.obey(edit self, order: Order) {
       :drop => reefs.was_dropped(old @reef, @reef, coming)
       :next => @reef.tub.is_empty()
         and @past_summers().last() is some(reported)
-        and every place: Place { reefs.year_passed_at(old @reef, @reef, place, reported) }
+        and every place: Place { reefs.year_passed_at(old @reef, @reef, place, reported, []) }
     }
   }
 

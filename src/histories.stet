@@ -39,6 +39,7 @@ fn survey_notes(survey: Survey) -> Text {
   var notes: List<Text> = [ending(survey)]
   if survey.weeks_bleached > 0 { notes.push("starved {survey.weeks_bleached} wk") }
   if survey.seaweed_sides > 0 { notes.push("seaweed -{survey.seaweed_sides * seaweed_toll}") }
+  if survey.was_shaded { notes.push("shaded") }
   notes.join(", ")
 }
 

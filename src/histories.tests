@@ -37,6 +37,9 @@ test "even one white week is noted, and a colony that ends such a year healthy h
 
   expect survey_notes(seen) == "recovered, starved 1 wk"
   expect survey_notes(Survey { ..seen, seaweed_sides: 2 }) == "recovered, starved 1 wk, seaweed -6"
+  expect survey_notes(Survey { ..seen, seaweed_sides: 1, was_shaded: true })
+    == "recovered, starved 1 wk, seaweed -3, shaded"
+  expect survey_notes(Survey { ..seen, size: 0, was_shaded: true }) == "died, starved 1 wk, shaded"
   expect survey_notes(Survey { ..seen, weeks_bleached: 0 }) == "healthy"
   expect survey_notes(Survey { ..seen, size: 0 }) == "died, starved 1 wk"
   expect survey_notes(Survey { ..seen, mix: Mix { ..golden, gold: 6599 } }) == "pale, starved 1 wk"

@@ -14,6 +14,20 @@ pub table Zone | warmth: Int | light: Int {
   slope        | -12         | 75
 }
 
+// How much cooler a summer peaks under shade, in tenths of a degree.
+pub const shade_cooling = 8
+
+// All that decides the heat and light that a patch gets in a year.
+pub data Exposure { zone: Zone, is_shaded: Bool = false }
+
+pub fn Exposure.warmth(self) -> Int {
+  @zone.warmth - if @is_shaded { shade_cooling } else { 0 }
+}
+
+pub fn Exposure.light(self) -> Int {
+  if @is_shaded { @zone.light / 2 } else { @zone.light }
+}
+
 pub data Place { column: Column, row: Row }
 
 pub Place is Shown {
@@ -55,4 +69,18 @@ pub fn Place.neighbors(self) -> List<Place> {
   [(0, -1), (-1, 0), (1, 0), (0, 1)].filter_map(((across, down)) => {
     Place { column: try Column.of(@column + across), row: try Row.of(@row + down) }
   })
+}
+
+// Whether a place is in the square of nine around any of these centers.
+pub spec fn Place.is_within_one_of(self, centers: [Place]) -> Bool {
+  any center in centers {
+    center.column - 1 <= @column <= center.column + 1 and center.row - 1 <= @row <= center.row + 1
+  }
+}
+
+// A cloth is known by its center, and covers that patch and the eight around it.
+pub fn Place.is_shaded_by(self, cloths: [Place]) -> Bool {
+  claim result == @is_within_one_of(cloths)
+
+  cloths.any(center => (center.column - @column).abs() <= 1 and (center.row - @row).abs() <= 1)
 }

@@ -2,7 +2,7 @@
 import random
 import ./algae { Mix }
 import ./colonies { Colony, CoralSize, Entry }
-import ./places { Place, Zone, patch_count }
+import ./places { Exposure, Place, patch_count }
 import ./weather { Summer }
 
 // A colony is stored in its patch, which has room for just one.
@@ -214,26 +214,26 @@ fn Reef.seaweed_sides(self, place: Place) -> Size {
 // The percent chance that seaweed takes a patch of bare rock in a year.
 fn seaweed_chance(seaweed_sides: Size) -> Int { 3 + 12 * seaweed_sides }
 
-// All that a year may do to a patch. A colony's algae follow from its own tissue and its zone's
-// water, whatever its size, its neighbors and the dice were. It's gone only if its size came to 0.
+// All that a year may do to a patch. A colony's algae follow from its own tissue and the water over
+// it, whatever its size, its neighbors and the dice were. It's gone only if its size came to 0.
 spec fn is_year_older(
   before: Patch,
   after: Patch,
   summer: Summer,
-  zone: Zone,
+  exposure: Exposure,
   seaweed_sides: Size,
 ) -> Bool {
   match before {
     :sand | :seaweed => after == before
     :rock => after is :rock | :seaweed
     :coral(was) => {
-      year = was.tissue.after_year(summer.water(zone))
-      size = colonies.size_after(was.size, year, zone, seaweed_sides)
+      year = was.tissue.after_year(summer.water(exposure))
+      size = colonies.size_after(was.size, year, exposure, seaweed_sides)
       if size == 0 { return after is :seaweed }
       after is :coral(now)
         and now.size == size
         and now.tissue == year.tissue
-        and now.records_year(was, summer, zone, seaweed_sides)
+        and now.records_year(was, summer, exposure, seaweed_sides)
     }
   }
 }
@@ -244,11 +244,12 @@ spec fn is_remembered(
   after: Reef,
   place: Place,
   summer: Summer,
+  exposure: Exposure,
   seaweed_sides: Size,
 ) -> Bool {
   if before is :coral(was) and after.at(place) is not :coral(_) {
     any loss in after.losses {
-      loss.place == place and loss.colony.records_year(was, summer, place.zone(), seaweed_sides)
+      loss.place == place and loss.colony.records_year(was, summer, exposure, seaweed_sides)
     }
   } else {
     true
@@ -256,21 +257,35 @@ spec fn is_remembered(
 }
 
 // Whether a place has gone through the year that ends with this summer.
-pub spec fn year_passed_at(before: Reef, after: Reef, place: Place, summer: Summer) -> Bool {
+pub spec fn year_passed_at(
+  before: Reef,
+  after: Reef,
+  place: Place,
+  summer: Summer,
+  cloths: [Place],
+) -> Bool {
+  exposure = Exposure { zone: place.zone(), is_shaded: place.is_within_one_of(cloths) }
   seaweed_sides = before.seaweed_beside(place)
-  is_year_older(before.at(place), after.at(place), summer, place.zone(), seaweed_sides)
-    and is_remembered(before.at(place), after, place, summer, seaweed_sides)
+  is_year_older(before.at(place), after.at(place), summer, exposure, seaweed_sides)
+    and is_remembered(before.at(place), after, place, summer, exposure, seaweed_sides)
 }
 
 // Takes one patch through a year. `roll` is a random number below 100.
-fn Reef.pass_year_at(edit self, place: Place, summer: Summer, seaweed_sides: Size, roll: Int) {
-  claim is_year_older((old self).at(place), @at(place), summer, place.zone(), seaweed_sides)
-  claim is_remembered((old self).at(place), self, place, summer, seaweed_sides)
+fn Reef.pass_year_at(
+  edit self,
+  place: Place,
+  summer: Summer,
+  exposure: Exposure,
+  seaweed_sides: Size,
+  roll: Int,
+) {
+  claim is_year_older((old self).at(place), @at(place), summer, exposure, seaweed_sides)
+  claim is_remembered((old self).at(place), self, place, summer, exposure, seaweed_sides)
   claim same_elsewhere(old self, self, place) and (old @losses).is_prefix_of(@losses)
 
   edit patch = @patches[place.index()]
   if edit patch is :coral(colony) {
-    if not colony.live_through(summer, place.zone(), seaweed_sides) {
+    if not colony.live_through(summer, exposure, seaweed_sides) {
       @losses.push(Loss { colony, place })
       patch = :seaweed
     }
@@ -279,9 +294,9 @@ fn Reef.pass_year_at(edit self, place: Place, summer: Summer, seaweed_sides: Siz
   }
 }
 
-// Takes the reef through the year that ends with this summer.
-pub fn Reef.pass_year(edit self, summer: Summer, edit rng: random.Rng) {
-  claim every place: Place { year_passed_at(old self, self, place, summer) }
+// Takes the reef through the year that ends with this summer, under cloths with these centers.
+pub fn Reef.pass_year(edit self, summer: Summer, edit rng: random.Rng, cloths: [Place] = []) {
+  claim every place: Place { year_passed_at(old self, self, place, summer, cloths) }
   claim @tub == old @tub
 
   // Seaweed is counted first, so that what grows this year doesn't also spread this year.
@@ -289,13 +304,15 @@ pub fn Reef.pass_year(edit self, summer: Summer, edit rng: random.Rng) {
   for index in 0..patch_count {
     invariant every place: Place {
       if place.index() < index {
-        year_passed_at(old self, self, place, summer)
+        year_passed_at(old self, self, place, summer, cloths)
       } else {
         @at(place) == (old self).at(place)
       }
     }
 
-    @pass_year_at(Place.from_index(index), summer, seaweed_sides[index], rng.below(100))
+    place = Place.from_index(index)
+    exposure = Exposure { zone: place.zone(), is_shaded: place.is_shaded_by(cloths) }
+    @pass_year_at(place, summer, exposure, seaweed_sides[index], rng.below(100))
   }
 }
 

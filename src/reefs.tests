@@ -81,3 +81,22 @@ test "a colony lives on at the smallest size" {
   // It loses 3 to the seaweed at C1.
   expect reef.at(at("B1")).coral_size() == size + growth - 3 and reef.losses.is_empty()
 }
+
+fn year_under(cloths: [Place], summer: Summer) -> Reef {
+  var reef = small_reef(), rng = random.new(1)
+  reef.pass_year(summer, edit rng, cloths)
+  reef
+}
+
+test "shade spares a colony some of a heatwave, and slows one that could bear it" {
+  heatwave = Summer { ..scorching, peak: 12 }
+  open = year_under([], heatwave)
+  shaded = year_under([at("B2"), at("E2")], heatwave)
+  expect shaded.at(at("A1")).coral_size() > open.at(at("A1")).coral_size()
+  expect shaded.at(at("D1")).coral_size() < open.at(at("D1")).coral_size()
+}
+
+test "overlapping cloths do no more than one" {
+  summer = each(mild, scorching)
+  expect year_under([at("A1"), at("A2"), at("B1")], summer) == year_under([at("A1")], summer)
+}

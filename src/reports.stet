@@ -2,7 +2,7 @@
 import ./algae { Condition, Heat, Kind }
 import ./games { Game, goal_cover }
 import ./maps
-import ./places { Place, Zone }
+import ./places { Exposure, Place, Zone }
 import ./reefs { Reef }
 import ./weather { Summer, last_summer }
 
@@ -16,7 +16,7 @@ fn heat_line(zone: Zone, heat: Heat) -> Text {
 }
 
 fn heat_by_zone(summer: Summer) -> Text {
-  Zone.all.map(zone => heat_line(zone, algae.most_heat(summer.water(zone)))).join("\n")
+  Zone.all.map(zone => heat_line(zone, algae.most_heat(summer.water(Exposure { zone })))).join("\n")
 }
 
 fn forecast(summer: Summer) -> Text {

@@ -1,7 +1,7 @@
 // Summers, which grow warmer over the years and now and then bring a heatwave.
 import random
 import ./algae { Water, weeks_in_year }
-import ./places { Zone }
+import ./places { Exposure }
 
 pub const last_summer = 20
 
@@ -104,9 +104,9 @@ fn draw_summer(number: SummerNumber, has_heatwave: Bool, edit rng: random.Rng) -
   Summer { number, peak, forecast, is_called_heatwave: has_heatwave }
 }
 
-// The water in a zone through the year that ends with this summer.
-pub fn Summer.water(self, zone: Zone) -> Water {
-  peak = max(@peak + zone.warmth, 0)
+// The water over a patch through the year that ends with this summer.
+pub fn Summer.water(self, exposure: Exposure) -> Water {
+  peak = max(@peak + exposure.warmth(), 0)
   var water: Water = [0; weeks_in_year]
   for week, percent in summer_curve {
     water[weeks_in_year - summer_curve.size + week] = peak * percent / 100

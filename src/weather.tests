@@ -1,3 +1,7 @@
+import ./places { Zone }
+
+fn Summer.open_water(self, zone: Zone) -> Water { @water(Exposure { zone }) }
+
 test "twenty summers grow warmer, and forecasts are close" (seed: u64) {
   var rng = random.new(seed)
   summers = draw_summers(edit rng)
@@ -8,13 +12,25 @@ test "twenty summers grow warmer, and forecasts are close" (seed: u64) {
 
 test "deeper water is never warmer, and only summer is warm at all" (summer: Summer) {
   for week in 0..weeks_in_year {
-    expect summer.water(:slope)[week] <= summer.water(:crest)[week] <= summer.water(:flat)[week]
+    expect summer.open_water(:slope)[week]
+      <= summer.open_water(:crest)[week]
+      <= summer.open_water(:flat)[week]
   }
 
-  expect summer.water(:flat)[..40].all(warmth => warmth == 0)
-  expect summer.water(:crest).max() == summer.peak
-  expect summer.water(:flat).max() == summer.peak + 10
-  expect summer.water(:slope).max() == max(summer.peak - 12, 0)
+  expect summer.open_water(:flat)[..40].all(warmth => warmth == 0)
+  expect summer.open_water(:crest).max() == summer.peak
+  expect summer.open_water(:flat).max() == summer.peak + 10
+  expect summer.open_water(:slope).max() == max(summer.peak - 12, 0)
+}
+
+test "shaded water peaks 0.8 degrees cooler than its zone's, and never below zero" (
+  summer: Summer,
+  zone: Zone,
+) {
+  open = summer.open_water(zone)
+  shaded = summer.water(Exposure { zone, is_shaded: true })
+  expect shaded.max() == open.max().map(peak => max(peak - 8, 0))
+  for week in 0..weeks_in_year { expect shaded[week] <= open[week] }
 }
 
 test "neither the first summer nor the last is a heatwave" (seed: u64) {
@@ -47,7 +63,11 @@ test "the heat that's forecast is within 1.6 degree-weeks of the real heat" {
     real = Summer { number: 1, peak, forecast: peak, is_called_heatwave: false }
     told = Summer { ..real, peak: peak + forecast_error }
     for zone in Zone.all {
-      worst = max(worst, algae.most_heat(told.water(zone)) - algae.most_heat(real.water(zone)))
+      for is_shaded in [false, true] {
+        exposure = Exposure { zone, is_shaded }
+        error = algae.most_heat(told.water(exposure)) - algae.most_heat(real.water(exposure))
+        worst = max(worst, error)
+      }
     }
   }
 
