@@ -4,7 +4,7 @@ import ./colonies { CoralSize }
 import ./places { Place }
 import ./reefs { Reef }
 import ./seabed
-import ./weather { Summer, last_summer }
+import ./weather { Sea, Summer, last_summer }
 
 pub const dives_per_summer = 5
 
@@ -27,12 +27,12 @@ pub type Game {
 } where summers.size == last_summer
   claim weather.is_fair(@summers)
 
-pub fn Game.new(seed: u64) -> Game {
+pub fn Game.new(seed: u64, sea: Sea = :ordinary) -> Game {
   claim result.summers_passed == 0 and result.dives_left == 5
 
   var rng = random.new(seed)
   reef = seabed.draw_reef(edit rng)
-  summers = weather.draw_summers(edit rng)
+  summers = weather.draw_summers(edit rng, sea)
   Game { reef, summers, rng }
 }
 

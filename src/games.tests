@@ -33,3 +33,21 @@ test "the forecast doesn't give away the real peak" (seed: u64) {
   game = Game.new(seed)
   expect game.forecast()?.peak == game.summers[0].forecast
 }
+
+test "hot seas add 0.4 degrees to each heatwave and its forecast, and change nothing else" (
+  seed: u64,
+) {
+  var ordinary = Game.new(seed), hot = Game.new(seed, :hot)
+  expect hot.reef == ordinary.reef
+  expect hot.summers == ordinary.summers.map(summer => {
+    surge = if summer.is_called_heatwave { 4 } else { 0 }
+    Summer { ..summer, peak: summer.peak + surge, forecast: summer.forecast + surge }
+  })
+
+  // Seaweed's dice stay in step, whichever colonies die.
+  while not hot.is_over() {
+    expect hot.rng.below(1 << 40) == ordinary.rng.below(1 << 40)
+    hot.obey(:next)
+    ordinary.obey(:next)
+  }
+}

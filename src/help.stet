@@ -4,7 +4,7 @@ import ./colonies { seaweed_toll }
 import ./commands { usual_fragment_size }
 import ./games { dives_per_summer, goal_cover }
 import ./reports { heat_text }
-import ./weather { forecast_error, forecast_heat_error, last_summer }
+import ./weather { Sea, forecast_error, forecast_heat_error, last_summer }
 
 fn kinds() -> Text {
   lines = Kind.all.map(kind => {
@@ -15,9 +15,10 @@ fn kinds() -> Text {
   lines.join("\n")
 }
 
-pub fn welcome(seed: u64) -> Text {
+pub fn welcome(seed: u64, sea: Sea) -> Text {
+  seas = if sea is :hot { ", hot seas" } else { "" }
   """
-    BRINGING BACK THE REEF (seed {seed})
+    BRINGING BACK THE REEF (seed {seed}{seas})
 
     You have one boat, {dives_per_summer} dives before each summer, and {last_summer} summers to get {goal_cover}% of
     the rock under living coral. Each coral lives on a mix of algae inside it, and

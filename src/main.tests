@@ -26,6 +26,16 @@ test "the seed that a game prints plays the same game again" with scenarios {
   })
 }
 
+test "--hot is named in the title, and makes a heatwave worse" with scenarios {
+  with_game(() => {
+    ordinary = run_command("--seed 1", input: "next; next; next\n").stdout
+    hot = run_command("--seed 1 --hot", input: "next; next; next\n").stdout
+    expect ordinary.starts_with("BRINGING BACK THE REEF (seed 1)\n")
+    expect hot.starts_with("BRINGING BACK THE REEF (seed 1, hot seas)\n")
+    expect hot.contains("(a heatwave):\n  flat  14.8") and not ordinary.contains("14.8")
+  })
+}
+
 test "a seed that's out of range is refused" with scenarios {
   seed = each("-1", "x", "18446744073709551616")
   with_game(() => { expect run_command("--seed {seed}").exit_code == 2 })

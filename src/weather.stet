@@ -13,6 +13,12 @@ pub type Peak = Int where 0 <= it <= 40
 // The word heatwave is stored, since a forecast has to give it without knowing the real peak.
 pub data Summer { number: SummerNumber, peak: Peak, forecast: Peak, is_called_heatwave: Bool }
 
+// `surge` is added to each heatwave's peak, in tenths of a degree.
+pub table Sea | surge: Int {
+  ordinary    | 0
+  hot         | 4
+}
+
 // How far a forecast can be from the real peak.
 pub const forecast_error = 3
 
@@ -55,7 +61,8 @@ pub spec fn is_fair(summers: [Summer]) -> Bool {
     }
 }
 
-pub fn draw_summers(edit rng: random.Rng) -> List<Summer> {
+// Both seas use the same dice, so a seed has the same weather in each but for the surge.
+pub fn draw_summers(edit rng: random.Rng, sea: Sea = :ordinary) -> List<Summer> {
   claim is_fair(result)
 
   var summers = List<Summer>()
@@ -64,7 +71,7 @@ pub fn draw_summers(edit rng: random.Rng) -> List<Summer> {
     invariant every at, summer in summers { summer.suits(at + 1) }
     invariant every part in 0..summers.size / 5 { heatwaves_from(summers, 5 * part) == 1 }
 
-    summers += draw_stretch(first, edit rng)
+    summers += draw_stretch(first, sea, edit rng)
   }
 
   summers
@@ -76,7 +83,7 @@ spec fn Summer.suits(self, number: Int) -> Bool {
   @number == number and @is_well_forecast() and not (must_be_ordinary and @is_heatwave())
 }
 
-fn draw_stretch(first: SummerNumber, edit rng: random.Rng) -> List<Summer> {
+fn draw_stretch(first: SummerNumber, sea: Sea, edit rng: random.Rng) -> List<Summer> {
   require first % stretch == 1
   claim result.size == 5 and result.count(summer => summer.is_heatwave()) == 1
   claim every at, summer in result { summer.suits(first + at) }
@@ -88,18 +95,18 @@ fn draw_stretch(first: SummerNumber, edit rng: random.Rng) -> List<Summer> {
     invariant every at, summer in summers { summer.suits(first + at) }
     invariant summers.count(summer => summer.is_heatwave()) == if heatwave < number { 1 } else { 0 }
 
-    summers.push(draw_summer(number, number == heatwave, edit rng))
+    summers.push(draw_summer(number, number == heatwave, sea, edit rng))
   }
 
   summers
 }
 
-fn draw_summer(number: SummerNumber, has_heatwave: Bool, edit rng: random.Rng) -> Summer {
+fn draw_summer(number: SummerNumber, has_heatwave: Bool, sea: Sea, edit rng: random.Rng) -> Summer {
   claim result.number == number and result.is_heatwave() == has_heatwave
   claim result.is_well_forecast()
 
   usual = 6 + number * 2 / 5
-  peak = usual + if has_heatwave { rng.between(8, 12) } else { rng.between(-3, 2) }
+  peak = usual + if has_heatwave { rng.between(8, 12) + sea.surge } else { rng.between(-3, 2) }
   forecast = peak + rng.between(-forecast_error, forecast_error)
   Summer { number, peak, forecast, is_called_heatwave: has_heatwave }
 }

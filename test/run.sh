@@ -30,3 +30,4 @@ expect_text 'standard input'
 
 "$PROGRAM" --help > out
 expect_text --seed
+expect_text --hot
