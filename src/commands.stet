@@ -39,6 +39,10 @@ pub fn parse(text: Str) -> Command {
     ["plant" | "p"] => fail Mistake.usage("plant D2")
     ["clear", _, ..] => :orders(words[1..].map(word => Order.clear(parse_place(word))))
     ["clear"] => fail Mistake.usage("clear D2")
+    ["shade", _, ..] => :orders(words[1..].map(word => Order.shade(parse_place(word))))
+    ["shade"] => fail Mistake.usage("shade C4")
+    ["unshade", _, ..] => :orders(words[1..].map(word => Order.unshade(parse_place(word))))
+    ["unshade"] => fail Mistake.usage("unshade C4")
     ["drop"] => :orders([:drop])
     ["drop", ..] => fail Mistake.usage("drop")
     ["next" | "n"] => :orders([:next])

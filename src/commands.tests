@@ -4,6 +4,8 @@ expect parse("cut c4") == :orders([:cut(at("C4"), 10)])
 expect parse("  CUT\tC4  25 ") == :orders([:cut(at("C4"), 25)])
 expect parse("p a1 b2") == :orders([:plant(at("A1")), :plant(at("B2"))])
 expect parse("clear j6") == :orders([:clear(at("J6"))])
+expect parse("shade a1 b2") == :orders([:shade(at("A1")), :shade(at("B2"))])
+expect parse("unshade a1 b2") == :orders([:unshade(at("A1")), :unshade(at("B2"))])
 expect parse("history c4") == :history_at(at("C4"))
 expect parse("h #12") == :history_of(12) and parse("h 12") == :history_of(12)
 
@@ -12,10 +14,14 @@ test "a size has to be a whole number that a coral could have" {
   expect parse("cut c4 {size}") fails :bad_size
 }
 
-test "one bad place refuses the whole command" { expect parse("clear a1 z9") fails :bad_place }
+test "one bad place refuses the whole command" {
+  expect parse("{each("clear", "shade", "unshade")} a1 z9") fails :bad_place
+}
 
 test "other mistakes are told apart" {
-  expect parse(each("cut", "cut a1 2 3", "plant", "clear", "history")) fails :usage(_)
+  expect parse(
+    each("cut", "cut a1 2 3", "plant", "clear", "shade", "unshade", "history")
+  ) fails :usage(_)
   expect parse(each("", "swim", "swim 5")) fails :unknown_command
   expect parse("history z9") fails :bad_colony
 }

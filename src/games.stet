@@ -14,12 +14,28 @@ pub const goal_cover = 70
 pub type Dives = Int where 0 <= it <= dives_per_summer
 pub type SummerCount = Int where 0 <= it <= last_summer
 
-pub type Order = cut(Place, size: CoralSize) | plant(Place) | clear(Place) | drop | next
+pub type Order =
+  | cut(Place, size: CoralSize)
+  | plant(Place)
+  | clear(Place)
+  | shade(Place)
+  | unshade(Place)
+  | drop
+  | next
 
-pub type Refusal = game_over | no_dives | fragments_waiting | reef(reefs.Refusal)
+pub type Refusal =
+  | game_over
+  | no_dives
+  | fragments_waiting
+  | already_rigged(Place)
+  | no_cloth_left
+  | not_rigged(Place)
+  | reef(reefs.Refusal)
 
 pub type Game {
   pub readonly reef: Reef,
+  pub readonly sea: Sea,
+  pub readonly cloths: List<Place> = [],  // The centers of those that are up, oldest first.
   pub readonly summers_passed: SummerCount = 0,
   pub readonly dives_left: Dives = dives_per_summer,
   summers: List<Summer>,  // This is private, so that nothing can show the weather to come.
@@ -27,13 +43,18 @@ pub type Game {
 } where summers.size == last_summer
   claim weather.is_fair(@summers)
 
+  // No more cloths are up than the boat has, and no two have the same center.
+  claim @cloths.size <= if @sea is :hot { 3 } else { 1 }
+  claim every center: Place { @cloths.count(cloth => cloth == center) <= 1 }
+
 pub fn Game.new(seed: u64, sea: Sea = :ordinary) -> Game {
   claim result.summers_passed == 0 and result.dives_left == 5
+  claim result.sea == sea and result.cloths.is_empty()
 
   var rng = random.new(seed)
   reef = seabed.draw_reef(edit rng)
   summers = weather.draw_summers(edit rng, sea)
-  Game { reef, summers, rng }
+  Game { reef, sea, summers, rng }
 }
 
 pub fn Game.is_over(self) -> Bool { @summers_passed == last_summer }
@@ -63,8 +84,8 @@ pub fn Game.forecast(self) -> Summer? {
 
 // Planting is part of the dive that cut the fragment, so nothing is ever stranded in the tub.
 table takes_dive(order: Order) -> Bool {
-  :cut(_, _) or :clear(_)     => true
-  :plant(_) or :drop or :next => false
+  :cut(_, _) or :clear(_) or :shade(_)       => true
+  :plant(_) or :unshade(_) or :drop or :next => false
 }
 
 // The orders that the rules allow. A player is never stuck: the tub can always be emptied, and then
@@ -76,6 +97,10 @@ spec fn Game.allows(self, order: Order) -> Bool {
       @dives_left > 0 and @reef.at(place) is :coral(parent) and size < parent.size
     :plant(place) => not @reef.tub.is_empty() and @reef.at(place) is :rock
     :clear(place) => @dives_left > 0 and @reef.at(place) is :seaweed
+    :shade(place) => @dives_left > 0
+      and not @cloths.has(place)
+      and @cloths.size < if @sea is :hot { 3 } else { 1 }
+    :unshade(place) => @cloths.has(place)
     :drop => not @reef.tub.is_empty()
     :next => @reef.tub.is_empty()
   }
@@ -88,15 +113,25 @@ pub fn Game.obey(edit self, order: Order) {
   claim if succeeds {
     match order {
       :next => @summers_passed == old @summers_passed + 1 and @dives_left == 5
-      :cut(_, _) | :clear(_) => @dives_left == old @dives_left - 1
-      :plant(_) | :drop => @dives_left == old @dives_left
+      :cut(_, _) | :clear(_) | :shade(_) => @dives_left == old @dives_left - 1
+      :plant(_) | :unshade(_) | :drop => @dives_left == old @dives_left
     }
   }
 
   claim if order is not :next { @summers_passed == old @summers_passed }
 
   // Nothing that the player does changes the weather, past or to come.
-  claim @summers == old @summers
+  claim @summers == old @summers and @sea == old @sea
+
+  // A cloth stays where it was rigged until it's taken in, or the summer ends.
+  claim if succeeds {
+    match order {
+      :shade(place) => @cloths == old @cloths + [place]
+      :unshade(place) => @cloths == (old @cloths).filter(center => center != place)
+      :next => @cloths.is_empty()
+      :cut(_, _) | :plant(_) | :clear(_) | :drop => @cloths == old @cloths
+    }
+  }
 
   // The reef changes just as ordered, and histories date a dive by the summer that follows it. A
   // year's heat is that of the summer that's then reported.
@@ -106,10 +141,13 @@ pub fn Game.obey(edit self, order: Order) {
       :cut(place, size) => reefs.was_cut(old @reef, @reef, place, size, coming)
       :plant(place) => reefs.was_planted(old @reef, @reef, place, coming)
       :clear(place) => reefs.was_cleared(old @reef, @reef, place)
+      :shade(_) | :unshade(_) => @reef == old @reef
       :drop => reefs.was_dropped(old @reef, @reef, coming)
       :next => @reef.tub.is_empty()
         and @past_summers().last() is some(reported)
-        and every place: Place { reefs.year_passed_at(old @reef, @reef, place, reported, []) }
+        and every place: Place {
+          reefs.year_passed_at(old @reef, @reef, place, reported, old @cloths)
+        }
     }
   }
 
@@ -134,6 +172,8 @@ pub fn Game.obey(edit self, order: Order) {
     :cut(place, size) => @reef.cut(place, size, summer.number)
     :plant(place) => @reef.plant(place, summer.number)
     :clear(place) => @reef.clear(place)
+    :shade(place) => @rig_cloth(place)
+    :unshade(place) => @take_in_cloth(place)
     :drop => @reef.drop_fragment(summer.number)
     :next => @pass_summer(summer)
   } catch reefs.Refusal(reason) {
@@ -143,11 +183,23 @@ pub fn Game.obey(edit self, order: Order) {
   if takes_dive(order) { @dives_left -= 1 }
 }
 
+fn Game.rig_cloth(edit self, place: Place) {
+  if @cloths.has(place) { fail Refusal.already_rigged(place) }
+  if @cloths.size == @sea.cloths { fail Refusal.no_cloth_left }
+  @cloths.push(place)
+}
+
+fn Game.take_in_cloth(edit self, place: Place) {
+  if not @cloths.has(place) { fail Refusal.not_rigged(place) }
+  @cloths.retain(center => center != place)
+}
+
 fn Game.pass_summer(edit self, summer: Summer) {
   require not @is_over()
 
   if not @reef.tub.is_empty() { fail Refusal.fragments_waiting }
-  @reef.pass_year(summer, edit @rng)
+  @reef.pass_year(summer, edit @rng, @cloths)
+  @cloths.clear()
   @summers_passed += 1
   @dives_left = dives_per_summer
 }

@@ -51,3 +51,29 @@ test "hot seas add 0.4 degrees to each heatwave and its forecast, and change not
     ordinary.obey(:next)
   }
 }
+
+test "a patch that no cloth covers ends the year just as it would have with none up" (
+  seed: u64,
+  sea: Sea,
+) {
+  var game = Game.new(seed, sea), rng = random.new(seed)
+  while not game.is_over() {
+    before = copy game.reef
+    var open = copy game
+    while game.cloths.size < sea.cloths {
+      center = Place.from_index(rng.below(60))
+      if not game.cloths.has(center) { game.obey(:shade(center)) }
+    }
+
+    expect game.reef == before
+    cloths = copy game.cloths
+    game.obey(:next)
+    open.obey(:next)
+    for place in places.all() {
+      // Seaweed takes the same bare rock under a cloth too.
+      if not place.is_shaded_by(cloths) or before.at(place) is not :coral(_) {
+        expect game.reef.at(place) == open.reef.at(place)
+      }
+    }
+  }
+}

@@ -44,13 +44,15 @@ fn starvation_warning(reef: Reef) -> Text {
 }
 
 pub fn boat(game: Game) -> Text {
-  dives = "{game.dives_left.with_noun("dive", "dives")} left"
-  if game.reef.tub.is_empty() { return "{dives}." }
+  var line = "{game.dives_left.with_noun("dive", "dives")} left."
+  centers = game.cloths.map(center => "{center}")
+  if not centers.is_empty() { line.add(" Cloths up: {centers.join(", ")}.") }
   fragments = game.reef.tub.map(fragment => {
     "#{fragment.tag} ({fragment.tissue.mix.dominant().name} {fragment.size})"
   })
 
-  "{dives}. In the tub: {fragments.join(", ")}."
+  if not fragments.is_empty() { line.add(" In the tub: {fragments.join(", ")}.") }
+  line
 }
 
 fn verdict(cover: Int) -> Str {

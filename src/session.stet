@@ -70,6 +70,8 @@ fn confirmation(game: Game, order: Order) -> Text {
       "Cut {size} from {place}, leaving {game.reef.at(place).coral_size()}. {boat}"
     :plant(place) => "Planted at {place}. {boat}"
     :clear(place) => "Cleared {place}. {boat}"
+    :shade(place) => "Shaded {place}. {boat}"
+    :unshade(place) => "Took in the cloth at {place}. {boat}"
     :drop => "Dropped a fragment. {boat}"
     :next => "\n{reports.season(game)}"
   }
@@ -90,6 +92,9 @@ fn refusal_text(refusal: Refusal) -> Text {
     :game_over => "The last summer is over. You can still use map, list, history and quit."
     :no_dives => "The boat has no dives left. Type next to let the summer pass."
     :fragments_waiting => "Fragments can't last a year in the tub. Plant or drop them first."
+    :already_rigged(place) => "A cloth is already centered on {place}."
+    :no_cloth_left => "The boat has no cloth left. Take one in with unshade."
+    :not_rigged(place) => "No cloth is centered on {place}."
     :reef(:no_coral(place)) => "There's no coral at {place}."
     :reef(:too_small(place, size)) =>
       "{place} is only size {size}, and a cut has to leave some of it."

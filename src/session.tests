@@ -2,6 +2,7 @@ import random
 import tasks
 import ./places { Place }
 import ./samples { at }
+import ./weather { Sea }
 
 data Reply { texts: List<Text>, has_quit: Bool = false }
 
@@ -12,8 +13,8 @@ fn reply_to(edit game: Game, line: Str) -> Reply {
 }
 
 // With seed 1, C4 has a gold colony of size 45, A1 and B1 are rock, D1 is seaweed and E1 is sand.
-fn say(line: Str) -> List<Text> {
-  var game = Game.new(1)
+fn say(line: Str, sea: Sea = :ordinary) -> List<Text> {
+  var game = Game.new(1, sea)
   reply_to(edit game, line).texts
 }
 
@@ -151,7 +152,8 @@ test "histories date each dive by the summer that follows it" {
     """
 }
 
-const to_first_heatwave = "cut C4 20; plant B1; cut F2 7; plant A1; next; next; next; next"
+const to_heatwave_forecast = "cut C4 20; plant B1; cut F2 7; plant A1; next; next; next"
+const to_first_heatwave = "{to_heatwave_forecast}; next"
 
 fn cell_at(report: Str, name: Str) -> Text {
   place = at(name)
@@ -229,6 +231,72 @@ test "the warning names just the colonies that the list calls bleached" (seed: u
 
     game.obey(:next)
   }
+}
+
+test "the boat's one cloth is rigged, taken in and rigged again" {
+  var game = Game.new(1)
+  expect reply_to(edit game, "shade J6; shade J6").texts
+    == ["Shaded J6. 4 dives left. Cloths up: J6.", "A cloth is already centered on J6."]
+  expect reply_to(edit game, "shade A1").texts
+    == ["The boat has no cloth left. Take one in with unshade."]
+  expect reply_to(edit game, "unshade I6").texts == ["No cloth is centered on I6."]
+  expect reply_to(edit game, "unshade J6").texts == ["Took in the cloth at J6. 4 dives left."]
+  expect reply_to(edit game, "shade A1; cut C4 20").texts[1]
+    == "Cut 20 from C4, leaving 25. 2 dives left. Cloths up: A1. In the tub: #7 (gold 20)."
+}
+
+test "hot seas give three cloths, which are named in the order that they were rigged" {
+  expect say("shade G3 G2 C4 A1", :hot)[2..] == [
+    "Shaded C4. 2 dives left. Cloths up: G3, G2, C4.",
+    "The boat has no cloth left. Take one in with unshade.",
+  ]
+  expect say("shade G3 G2 C4; unshade G3; shade G3; unshade G3 G2", :hot)[3..] == [
+    "Took in the cloth at G3. 2 dives left. Cloths up: G2, C4.",
+    "Shaded G3. 1 dive left. Cloths up: G2, C4, G3.",
+    "Took in the cloth at G3. 1 dive left. Cloths up: G2, C4.",
+    "Took in the cloth at G2. 1 dive left. Cloths up: C4.",
+  ]
+}
+
+test "a finished game or no dives is refused before a cloth is, but taking one in needs no dive" {
+  spent = "shade A1; clear B4 D4 C5 D1"
+  expect say("{spent}; shade {each("A1", "B1")}").last()
+    == "The boat has no dives left. Type next to let the summer pass."
+  expect say("{spent}; unshade A1").last() == "Took in the cloth at A1. 0 dives left."
+  expect say("{"next;".repeat(20)} {each("shade", "unshade")} A1")[20]
+    .starts_with("The last summer is over")
+}
+
+test "a cloth saves a colony from a heatwave, and is back on the boat after it" {
+  texts = say("{to_heatwave_forecast}; shade C4; next; next; history C4")
+  expect texts[7] == "Shaded C4. 4 dives left. Cloths up: C4."
+  expect ["C4", "B1", "H2", "G4"].map(name => cell_at(texts[8], name))
+    == ["G28-", "W22-", "W12--", "t69++"]
+  expect texts[8].ends_with("\n5 dives left.") and cell_at(texts[9], "C4") == "G31+"
+  expect texts[10].lines().last_items(2).map(row => "{row[..18]}{row[42..]}") == [
+    "     4    28   3.7  healthy, seaweed -12, shaded",
+    "     5    31   3.3  healthy, seaweed -12",
+  ]
+}
+
+test "coral that's planted under a cloth is shaded too" {
+  planting = "cut C4 20; plant B1; cut F2 7; plant A1; next"
+  shaded = say("shade J6; unshade J6; shade A1; {planting}")[7]
+  open = say(planting)[4]
+  expect ["B1", "A1"].map(name => cell_at(shaded, name)) == ["G27+", "R8+"]
+  expect ["B1", "A1"].map(name => cell_at(open, name)) == ["W26+", "R10+"]
+}
+
+fn after_hot_heatwave(orders: Str) -> Text {
+  report = say("next; next; next; {orders}; next", :hot).last() else panic("there's no answer")
+  ["F2", "H2", "C4", "G4"].map(name => cell_at(report, name)).join(" ")
+}
+
+// The cloth at G2 adds nothing to the colonies that the one at G3 covers.
+test after_hot_heatwave {
+  "shade G3 G2 C4"             => "R29+ t17- g76+ g60+"
+  "shade G3 G2 C4; unshade G2" => "R29+ t17- g76+ g60+"
+  ""                           => "R32+ W9-- W48-- W39--"
 }
 
 test "a long history is printed whole" {

@@ -13,10 +13,11 @@ pub type Peak = Int where 0 <= it <= 40
 // The word heatwave is stored, since a forecast has to give it without knowing the real peak.
 pub data Summer { number: SummerNumber, peak: Peak, forecast: Peak, is_called_heatwave: Bool }
 
-// `surge` is added to each heatwave's peak, in tenths of a degree.
-pub table Sea | surge: Int {
-  ordinary    | 0
-  hot         | 4
+// `surge` is added to each heatwave's peak, in tenths of a degree, and `cloths` is how many shade
+// cloths the boat is given.
+pub table Sea | surge: Int | cloths: Int {
+  ordinary    | 0          | 1
+  hot         | 4          | 3
 }
 
 // How far a forecast can be from the real peak.
