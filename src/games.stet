@@ -36,6 +36,7 @@ pub type Game {
   pub readonly reef: Reef,
   pub readonly sea: Sea,
   pub readonly cloths: List<Place> = [],  // The centers of those that are up, oldest first.
+  pub readonly last_summer_had_shade: Bool = false,
   pub readonly summers_passed: SummerCount = 0,
   pub readonly dives_left: Dives = dives_per_summer,
   summers: List<Summer>,  // This is private, so that nothing can show the weather to come.
@@ -128,7 +129,7 @@ pub fn Game.obey(edit self, order: Order) {
     match order {
       :shade(place) => @cloths == old @cloths + [place]
       :unshade(place) => @cloths == (old @cloths).filter(center => center != place)
-      :next => @cloths.is_empty()
+      :next => @cloths.is_empty() and @last_summer_had_shade == not (old @cloths).is_empty()
       :cut(_, _) | :plant(_) | :clear(_) | :drop => @cloths == old @cloths
     }
   }
@@ -199,6 +200,7 @@ fn Game.pass_summer(edit self, summer: Summer) {
 
   if not @reef.tub.is_empty() { fail Refusal.fragments_waiting }
   @reef.pass_year(summer, edit @rng, @cloths)
+  @last_summer_had_shade = not @cloths.is_empty()
   @cloths.clear()
   @summers_passed += 1
   @dives_left = dives_per_summer

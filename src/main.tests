@@ -16,6 +16,19 @@ test "each line is answered before the next is read, and quit ends the game" wit
   })
 }
 
+test "with no cloth up, only the forecasts have a line for shade, and q quits" with scenarios {
+  with_game(() => {
+    played = run_command("--seed 1", input: "next 3\nnext\nq\nnext\n")
+    (opening, some(report)) =
+      played.stdout.cut_text("Type it like this: next\n") else panic("next 3 wasn't corrected")
+    expect opening.ends_with("  under shade: flat 3.7, crest 0.0, slope 0.0\n5 dives left.\n")
+    expect report.starts_with("\n=== Summer 1 ===\n") and not report.contains("Summer 2 ===")
+    (news, some(forecast)) = report.cut_text("Heat forecast") else panic("there's no forecast")
+    expect not news.contains("under shade:") and forecast.contains("\n  under shade: flat ")
+    expect played.exit_code == 0
+  })
+}
+
 test "the seed that a game prints plays the same game again" with scenarios {
   with_game(() => {
     input = "next\n".repeat(20)

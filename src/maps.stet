@@ -4,12 +4,13 @@ import ./colonies { Colony }
 import ./places { Place, columns, rows }
 import ./reefs { Patch, Reef }
 
-// This fits the widest cell, G100++, and a space.
+// This fits the widest cell, G100++, and then a space or the mark for shade.
 const cell_width = 7
 
 const legend = """
   G gold  T tan  R rust   g t r pale   W bleached white   . rock  ~~~ seaweed
   Size 1-100, then growth: ++ fast  + some  = none  - loss  -- heavy loss  * new
+  ^ under shade   A blank patch is sand.
   """
 
 table letter(condition: Condition, dominant: Kind) -> Char {
@@ -44,7 +45,7 @@ fn cell(patch: Patch) -> Text {
   }
 }
 
-pub fn draw(reef: Reef) -> Text {
+pub fn draw(reef: Reef, cloths: [Place] = []) -> Text {
   var header = "   "
   for column in 0..columns {
     header.add(" {places.column_letter(column)}".pad_end(cell_width))
@@ -54,7 +55,10 @@ pub fn draw(reef: Reef) -> Text {
   for row in 0..rows {
     map.add("{row + 1}  ")
     for column in 0..columns {
-      map.add(cell(reef.at(Place { column, row })).pad_end(cell_width))
+      place = Place { column, row }
+      var text = cell(reef.at(place))
+      if place.is_shaded_by(cloths) { text.add("^") }
+      map.add(text.pad_end(cell_width))
     }
 
     map.add("{places.zone_of(row).name}\n")

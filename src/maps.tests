@@ -66,3 +66,19 @@ test "each patch is drawn under its own letter, in its own row" (seed: u64) {
     expect map.lines()[1 + place.row][start..start + 7].trim_end() == cell(reef.at(place))
   }
 }
+
+test "a mark follows each shaded patch, and moves no column" {
+  expect draw(small_reef(), [at("B1"), at("J3")]).lines()[1..4] == [
+    "1  G40*^   .^    ~~~^   R20*    .                                        flat",
+    "2  ^      ^      ^                                         ^      ^      flat",
+    "3                                                          ^      ^      crest",
+  ]
+}
+
+test "the widest cell has room for its mark" {
+  var reef = Reef.new(List.filled(60, reefs.Start.coral(90, golden))), rng = random.new(1)
+  reef.pass_year(mild, edit rng)
+  expect draw(reef, [at("A3")]).lines()[3].starts_with("3  G100++^G100++^G100++ G100++ ")
+}
+
+expect draw(small_reef()).ends_with("^ under shade   A blank patch is sand.")

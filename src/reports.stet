@@ -19,9 +19,18 @@ fn heat_by_zone(summer: Summer) -> Text {
   Zone.all.map(zone => heat_line(zone, algae.most_heat(summer.water(Exposure { zone })))).join("\n")
 }
 
+fn heat_under_shade(summer: Summer) -> Text {
+  heats = Zone.all.map(zone => {
+    "{zone.name} {heat_text(algae.most_heat(summer.water(Exposure { zone, is_shaded: true })))}"
+  })
+
+  "  under shade: {heats.join(", ")}"
+}
+
 fn forecast(summer: Summer) -> Text {
   warning = if summer.is_called_heatwave { " (a heatwave)" } else { "" }
-  "Heat forecast for summer {summer.number} of {last_summer}{warning}:\n{heat_by_zone(summer)}"
+  heading = "Heat forecast for summer {summer.number} of {last_summer}{warning}:"
+  "{heading}\n{heat_by_zone(summer)}\n{heat_under_shade(summer)}"
 }
 
 // Where the colonies in this condition are, in the order of the list.
@@ -77,7 +86,7 @@ pub fn status(game: Game) -> Text {
     "After {last_summer} summers, the boat comes home.\n{verdict(game.reef.cover())}"
   }
 
-  "{maps.draw(game.reef)}\n\n{census(game.reef)}\n{ahead}"
+  "{maps.draw(game.reef, game.cloths)}\n\n{census(game.reef)}\n{ahead}"
 }
 
 fn deaths(reef: Reef, summer: Summer) -> List<Text> {
@@ -94,6 +103,7 @@ pub fn season(game: Game) -> Text {
   summer = game.past_summers()[game.summers_passed - 1]
   label = if summer.is_called_heatwave { ": a heatwave" } else { "" }
   var news = "=== Summer {summer.number}{label} ===\nThe heat reached:\n{heat_by_zone(summer)}\n"
+  if game.last_summer_had_shade { news.add("{heat_under_shade(summer)}\n") }
   dead = deaths(game.reef, summer)
   if not dead.is_empty() { news.add("Died: {dead.join(", ")}.\n") }
   "{news}\n{status(game)}"

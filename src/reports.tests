@@ -59,7 +59,7 @@ test "the forecast and the report call a summer a heatwave just when it is one" 
   for number in 1..=20 {
     before = status(game)
     game.obey(:next)
-    headings = [before.lines().last_items(5)[0], season(game).lines()[0]].map(line => "{line}")
+    headings = [before.lines().last_items(6)[0], season(game).lines()[0]].map(line => "{line}")
 
     // A heatwave's real peak is at least 0.8 degrees above the warming trend.
     if game.past_summers()[number - 1].peak >= 6 + number * 2 / 5 + 8 {
@@ -85,6 +85,26 @@ test "the heat that's reported is the heat that each colony felt" (seed: u64) {
   }
 }
 
+test "the heat that's reported under shade is the heat that each shaded colony felt" (seed: u64) {
+  var game = Game.new(seed, :hot)
+  while not game.is_over() {
+    living = places.all().filter(place => game.reef.at(place) is :coral(_))
+    center = living.get(game.summers_passed % 3) else at("A1")
+    game.obey(:shade(center))
+    game.obey(:next)
+    line = "{season(game).lines()[5]},"
+    expect line.starts_with("  under shade:")
+    for place in living {
+      :coral(colony) = game.reef.at(place) else continue
+      felt = colony.last_survey() else panic("it wasn't surveyed")
+      expect felt.was_shaded == place.is_shaded_by([center])
+      if felt.was_shaded {
+        expect line.contains(" {place.zone().name} {heat_text(felt.peak_heat)},")
+      }
+    }
+  }
+}
+
 test "the verdict changes at 20, 45, 70 and 85% cover" {
   covers = List.filled_by(100, index => index + 1)
   expect covers.filter(cover => verdict(cover) != verdict(cover - 1)) == [20, 45, 70, 85]
@@ -93,12 +113,13 @@ test "the verdict changes at 20, 45, 70 and 85% cover" {
 
 test "the forecast that's shown is for the coming summer, and isn't its real heat" {
   var game = Game.new(1)
-  expect status(game).lines().last_items(6) == [
+  expect status(game).lines().last_items(7) == [
     "Coral covers 3% of the rock (goal 70%). Colonies: 6 healthy, 0 pale, 0 bleached.",
     "Heat forecast for summer 1 of 20:",
     "  flat   7.4  too hot for gold",
     "  crest  2.7",
     "  slope  0.0",
+    "  under shade: flat 3.7, crest 0.0, slope 0.0",
     "5 dives left.",
   ]
   game.obey(:next)

@@ -299,6 +299,65 @@ test after_hot_heatwave {
   ""                           => "R32+ W9-- W48-- W39--"
 }
 
+// Each cell of a report's map that has the mark for shade, after its place.
+fn marked_cells(report: Str) -> Text {
+  cells = places.all().map(place => "{place}={cell_at(report, "{place}")}")
+  cells.filter(cell => cell.contains("^")).join(" ")
+}
+
+test "the forecast and the map show what a cloth will do, and the report what it did" {
+  texts = say("{to_heatwave_forecast}; shade C4; map; next; next")
+  expect texts[6].ends_with("\n  under shade: flat 9.2, crest 4.7, slope 0.0\n5 dives left.")
+  expect marked_cells(texts[8])
+    == "B3=~~~^ C3=~~~^ D3=~~~^ B4=~~~^ C4=G32+^ D4=~~~^ B5=~~~^ C5=~~~^ D5=G91++^"
+  expect texts[8].ends_with("\n4 dives left. Cloths up: C4.")
+  expect texts[9].lines()[3..7] == [
+    "  flat  12.0  too hot for gold, tan",
+    "  crest  7.4  too hot for gold",
+    "  slope  1.9",
+    "  under shade: flat 8.3, crest 3.7, slope 0.0",
+  ]
+  expect marked_cells(texts[9]) == ""
+
+  // A year later, only the forecast has a line for shade.
+  expect texts[10].count("under shade:") == 1
+}
+
+test "a cloth in a corner marks four patches, and one that was taken in marks none" {
+  map = say("shade J6; unshade J6; shade A1; cut C4 20; plant B1; cut F2 7; plant A1; map")[7]
+  expect places.all().filter(place => cell_at(map, "{place}").ends_with("^"))
+    == [at("A1"), at("B1"), at("A2"), at("B2")]
+}
+
+test "a cloth that was taken in before the summer isn't in its report" {
+  expect say("shade C4; unshade C4; next")[2] == say("next")[0]
+}
+
+test "the last summer's report has its shade, though no forecast follows" {
+  report = say("{"next;".repeat(19)} shade A1; next")[20]
+  expect report.lines()[6].starts_with("  under shade: flat ") and marked_cells(report) == ""
+}
+
+test "hot seas are the same until a heatwave, which is forecast and reported hotter" {
+  texts = say("next; next; next; shade G3 G2 C4; next", :hot)
+  ordinary = say("next; next; next")
+  expect texts[..2] == ordinary[..2]
+  expect texts[2].cut_text("Heat forecast").0 == ordinary[2].cut_text("Heat forecast").0
+  expect texts[2].lines().last_items(6)[..5] == [
+    "Heat forecast for summer 4 of 20 (a heatwave):",
+    "  flat  14.8  too hot for gold, tan",
+    "  crest 10.3  too hot for gold, tan",
+    "  slope  4.7  too hot for gold",
+    "  under shade: flat 11.4, crest 6.5, slope 0.9",
+  ]
+  expect texts[6].lines()[3..7] == [
+    "  flat  13.9  too hot for gold, tan",
+    "  crest  9.2  too hot for gold, tan",
+    "  slope  3.7",
+    "  under shade: flat 10.3, crest 5.6, slope 0.1",
+  ]
+}
+
 test "a long history is printed whole" {
   var game = Game.new(1)
   for _ in 0..20 { _ = reply_to(edit game, "cut f6 1; drop; next") }
