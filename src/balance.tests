@@ -3,6 +3,7 @@
 import ./algae { Kind }
 import ./games { Game }
 import ./places { Place, Zone }
+import ./weather { Sea }
 
 type Team = idle | only_gold | only_tan | only_rust | any_kind | matching
 
@@ -94,9 +95,29 @@ fn careful_dive(edit game: Game, team: Team, fragment_size: fn(Int) -> Int) -> B
   true
 }
 
-fn careful_cover(seed: u64, team: Team, fragment_size: fn(Int) -> Int) -> Int {
-  var game = Game.new(seed)
-  while not game.is_over() {
+// How much coral a cloth with this center would shade that isn't shaded yet.
+fn newly_shaded(game: Game, center: Place) -> Int {
+  covered = places.all()
+    .filter(place => place.is_shaded_by([center]) and not place.is_shaded_by(game.cloths))
+  covered.sum(place => game.reef.at(place).coral_size())
+}
+
+// Rigs each cloth where it adds the most. Of places that tie, it takes the first.
+fn rig_cloths(edit game: Game) {
+  for _ in 0..game.sea.cloths {
+    best = places.all().max_by(center => (newly_shaded(game, center), -center.index())) else return
+    if newly_shaded(game, best) == 0 { return }
+    game.obey(:shade(best))
+  }
+}
+
+// The sea that a careful team plays in, and whether it rigs its cloths before each heatwave.
+data Setup { sea: Sea = :ordinary, shades: Bool = false }
+
+fn careful_cover(seed: u64, team: Team, fragment_size: fn(Int) -> Int, setup: Setup) -> Int {
+  var game = Game.new(seed, setup.sea)
+  while game.forecast() is some(coming) {
+    if setup.shades and coming.is_called_heatwave { rig_cloths(edit game) }
     while game.dives_left > 0 and careful_dive(edit game, team, fragment_size) {}
     game.obey(:next)
   }
@@ -105,20 +126,55 @@ fn careful_cover(seed: u64, team: Team, fragment_size: fn(Int) -> Int) -> Int {
 }
 
 // How many of the forty games from this seed on a careful team wins.
-fn careful_wins(team: Team, fragment_size: fn(Int) -> Int, first_seed: u64 = 0) -> Int {
-  reached = List.filled_by(40, game => careful_cover(first_seed + u64(game), team, fragment_size))
+fn careful_wins(
+  team: Team,
+  fragment_size: fn(Int) -> Int,
+  first_seed: u64 = 0,
+  setup: Setup = Setup {},
+) -> Int {
+  reached =
+    List.filled_by(40, game => careful_cover(first_seed + u64(game), team, fragment_size, setup))
   reached.count(cover => cover >= games.goal_cover)
 }
 
 fn half(size: Int) -> Int { size / 2 }
 
-// README.md reports these.
+// README.md reports the counts in these four tests.
 test "a careful team's wins on the seeds 0 to 39" {
   expect careful_wins(:only_gold, half) == 0
   expect careful_wins(:only_tan, half) == 12
   expect careful_wins(:only_rust, half) == 1
   expect careful_wins(:any_kind, half) == 1
   expect careful_wins(:matching, half) == 38
+}
+
+fn wins_in(setup: Setup, team: Team) -> Int { careful_wins(team, half, setup: setup) }
+
+test "a careful team's wins in hot seas, if it never shades" {
+  hot = Setup { sea: :hot }
+  expect wins_in(hot, :only_gold) == 0
+  expect wins_in(hot, :only_tan) == 0
+  expect wins_in(hot, :only_rust) == 0
+  expect wins_in(hot, :any_kind) == 0
+  expect wins_in(hot, :matching) == 6
+}
+
+test "a careful team's wins in hot seas, if it shades before each heatwave" {
+  hot = Setup { sea: :hot, shades: true }
+  expect wins_in(hot, :only_gold) == 0
+  expect wins_in(hot, :only_tan) == 0
+  expect wins_in(hot, :only_rust) == 0
+  expect wins_in(hot, :any_kind) == 2
+  expect wins_in(hot, :matching) == 21
+}
+
+test "a careful team's wins in ordinary seas, if it shades before each heatwave" {
+  ordinary = Setup { shades: true }
+  expect wins_in(ordinary, :only_gold) == 0
+  expect wins_in(ordinary, :only_tan) == 10
+  expect wins_in(ordinary, :only_rust) == 1
+  expect wins_in(ordinary, :any_kind) == 2
+  expect wins_in(ordinary, :matching) == 38
 }
 
 test "a careful team's wins with tiny fragments of rust" {
@@ -132,4 +188,12 @@ test "matching algae to depth wins over twice as often as any one kind, or not l
   expect careful_wins(:matching, _ => 3, 80) > 2 * careful_wins(rival, _ => 3, 80)
   expect covers(:matching).count(cover => cover >= games.goal_cover)
     > 2 * covers(rival).count(cover => cover >= games.goal_cover)
+}
+
+test "matching wins over twice as often on other seeds, with shade and in hot seas too" {
+  setup = each(Setup { shades: true }, Setup { sea: :hot }, Setup { sea: :hot, shades: true })
+  matching = careful_wins(:matching, half, 40, setup)
+  for rival in [Team.only_gold, Team.only_tan, Team.only_rust, Team.any_kind] {
+    expect matching > 2 * careful_wins(rival, half, 40, setup)
+  }
 }
