@@ -18,7 +18,17 @@ Leave out `--seed` for a new reef and new weather. With seed 1, a first turn cou
     next
     history D6
 
-`next` lets a year pass and prints the map. There, `G52+` is a gold colony of size 52 that grew, `t30-` is a pale tan one that shrank, and `W` is bleached white. The forecast says when a heatwave is coming, and a line under the map names the white coral that may starve further next year. `help` explains the rest, and `quit` leaves. Games aren't saved.
+`next` lets a year pass and prints the map. There, `G52+` is a gold colony of size 52 that grew, `t30-` is a pale tan one that shrank, and `W` is bleached white. The forecast says when a heatwave is coming, and a line under the map names the white coral that may starve further next year. `help` explains the rest, and `quit`, `q` or `exit` leaves. Games aren't saved.
+
+### Shade
+
+`shade C4` rigs a cloth over C4 and the eight patches around it, which the map marks with `^`. Their next summer peaks 0.8 degrees cooler, and every forecast says what heat that comes to. It costs a dive, and half of those patches' light for the year, so their coral grows slower. Overlapping cloths do no more than one, and every cloth comes back to the boat when the summer ends.
+
+`unshade C4` takes in the cloth centered on C4, so that it can be rigged again. That's free, but gives no dive back. Both commands take several places.
+
+### Hot seas
+
+`tmp/main --seed 1 --hot` is a harder game with the same reef and the same goal. Each heatwave peaks 0.4 degrees higher, and the boat has three cloths in place of one.
 
 ## What's proved
 
@@ -52,17 +62,19 @@ The proofs start at a command, and stop before any text. Turning a typed line in
 
 The proofs about a year use the game's own formulas, so beyond the rules above, those are only tested. They are the zone of each row, its water in each week, the rates at which heat fades and algae die and multiply, that a year runs its 52 weeks in its water and adds up their food and white weeks, and how much a colony grows on that food. The starting reef, the odds that seaweed spreads, the warming trend, how hot a heatwave is, and that a seed repeats a game are only tested too.
 
-Scripted teams play whole games to test the balance. On the seeds 0 to 39, a careful team that halves its parents wins this many games:
+Scripted teams play whole games to test the balance. On the seeds 0 to 39, a careful team that halves its parents wins this many games of 40:
 
-| It cuts | Wins of 40 |
-|-|-:|
-| rust for the flat, tan for the crest and gold for the slope | 38 |
-| only tan | 12 |
-| only rust | 1 |
-| the biggest colony, of any kind | 1 |
-| only gold | 0 |
+| It cuts | Ordinary seas | Ordinary, with shade | Hot seas | Hot, with shade |
+|-|-:|-:|-:|-:|
+| rust for the flat, tan for the crest and gold for the slope | 38 | 38 | 6 | 21 |
+| only tan | 12 | 10 | 0 | 0 |
+| only rust | 1 | 1 | 0 | 0 |
+| the biggest colony, of any kind | 1 | 2 | 0 | 2 |
+| only gold | 0 | 0 | 0 | 0 |
 
-Matching algae to depth also wins over twice as often as each of the others on other seeds, with tiny fragments, and for a simpler team. Better play can beat those figures.
+With shade, the team begins the dives before each heatwave by rigging its cloths, each where it covers the most coral that isn't yet shaded.
+
+On the seeds 40 to 79, matching algae to depth also wins over twice as often as each of the others, in all four columns. In ordinary seas with no shade, it does so with tiny fragments and for a simpler team too. Better play can beat those figures.
 
 ## What's checked at run time
 

@@ -3,6 +3,7 @@ import ./algae { Kind }
 import ./colonies { seaweed_toll }
 import ./commands { usual_fragment_size }
 import ./games { dives_per_summer, goal_cover }
+import ./places { shade_cooling }
 import ./reports { heat_text }
 import ./weather { Sea, forecast_error, forecast_heat_error, last_summer }
 
@@ -17,6 +18,7 @@ fn kinds() -> Text {
 
 pub fn welcome(seed: u64, sea: Sea) -> Text {
   seas = if sea is :hot { ", hot seas" } else { "" }
+  cloths = sea.cloths.with_noun("shade cloth", "shade cloths")
   """
     BRINGING BACK THE REEF (seed {seed}{seas})
 
@@ -26,18 +28,23 @@ pub fn welcome(seed: u64, sea: Sea) -> Text {
     {kinds()}
 
     Cut a fragment from a colony, plant it on bare rock, clear seaweed, and type
-    next to let a summer pass. Type help for all the commands.
+    next to let a summer pass. The boat has {cloths} to rig against the heat.
+    Type help for all the commands.
     """
 }
 
 pub fn instructions() -> Text {
-  // Both are in tenths.
+  // These are all in tenths.
   peak_error = heat_text(forecast_error)
   heat_error = heat_text(forecast_heat_error)
+  cooling = heat_text(shade_cooling)
+  surge = heat_text(Sea.hot.surge)
   """
     cut C4 [SIZE]    Cut a fragment, of size {usual_fragment_size} unless you say, into the tub. 1 dive.
     plant D2 ...     Plant the tub's oldest fragment on bare rock. Free.
     clear E5 ...     Clear seaweed down to bare rock. 1 dive for each patch.
+    shade C4 ...     Rig a cloth over a patch and the eight around it. 1 dive each.
+    unshade C4 ...   Take in the cloth centered there. Free, but no dive comes back.
     drop             Throw away the tub's oldest fragment.
     next             Let a year pass, to the end of the next summer.
     history C4       Show a colony's life. A tag, such as #3, finds dead ones too.
@@ -54,6 +61,10 @@ pub fn instructions() -> Text {
     - A forecast can be wrong, too high or too low, by up to {heat_error} degree-weeks
       ({peak_error} degrees at summer's peak). It always knows if a heatwave is coming.
     - The flat is bright and hot. The slope is cool, but corals grow slowly there.
+    - Under a cloth, summer peaks {cooling} degrees cooler, but corals get half the light
+      and grow slower. Overlapping adds nothing. Cloths come back after each summer.
+    - The boat has {Sea.ordinary.cloths} cloth. Start the game with --hot for hot seas, where it has {Sea.hot.cloths}
+      and each heatwave peaks {surge} degrees higher. The goal is the same.
     - A coral that loses its algae turns pale, and then white. A white one starves
       until the algae that are left fill it again, which can take into next year.
     - Survivors come back hardier and slower. In cool years, gold creeps back in.

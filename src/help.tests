@@ -10,3 +10,18 @@ test "the instructions say how wrong a forecast can be" {
   expect text.contains("A forecast can be wrong, too high or too low, by up to 1.6 degree-weeks")
   expect text.contains("(0.3 degrees at summer's peak)")
 }
+
+expect welcome(1, :ordinary).contains("The boat has 1 shade cloth to")
+expect welcome(1, :hot).contains("The boat has 3 shade cloths to")
+
+test "the instructions explain shade, what it costs, and hot seas" {
+  expect instructions().contains(
+    each(
+      "\nshade C4 ...",
+      "\nunshade C4 ...",
+      "0.8 degrees cooler, but corals get half the light",
+      "The boat has 1 cloth. Start the game with --hot for hot seas, where it has 3",
+      "each heatwave peaks 0.4 degrees higher",
+    )
+  )
+}

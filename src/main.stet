@@ -17,7 +17,7 @@ const fresh_seeds = 1_000_000
 // Bringing Back the Reef: restore a coral reef in twenty summers. Type help in the game.
 data Options {
   seed: u64?,  // play the reef and the weather that this number stands for
-  hot: Bool,   // play in hot seas, where heatwaves are worse
+  hot: Bool,   // play in hot seas, with worse heatwaves and more shade cloths
 }
 
 Options is cli.Cli

@@ -10,7 +10,7 @@ const cell_width = 7
 const legend = """
   G gold  T tan  R rust   g t r pale   W bleached white   . rock  ~~~ seaweed
   Size 1-100, then growth: ++ fast  + some  = none  - loss  -- heavy loss  * new
-  ^ under shade   A blank patch is sand.
+  ^ under a shade cloth   A blank patch is sand.
   """
 
 table letter(condition: Condition, dominant: Kind) -> Char {

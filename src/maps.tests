@@ -81,4 +81,4 @@ test "the widest cell has room for its mark" {
   expect draw(reef, [at("A3")]).lines()[3].starts_with("3  G100++^G100++^G100++ G100++ ")
 }
 
-expect draw(small_reef()).ends_with("^ under shade   A blank patch is sand.")
+expect draw(small_reef()).ends_with("^ under a shade cloth   A blank patch is sand.")
