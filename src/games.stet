@@ -147,7 +147,14 @@ pub fn Game.obey(edit self, order: Order) {
       :next => @reef.tub.is_empty()
         and @past_summers().last() is some(reported)
         and every place: Place {
-          reefs.year_passed_at(old @reef, @reef, place, reported, old @cloths)
+          reefs.year_passed_at(
+            old @reef,
+            @reef,
+            place,
+            reported,
+            old @cloths,
+            reefs.roll_dice(old @rng),
+          )
         }
     }
   }
@@ -204,4 +211,17 @@ fn Game.pass_summer(edit self, summer: Summer) {
   @cloths.clear()
   @summers_passed += 1
   @dives_left = dives_per_summer
+}
+
+// Passes the same year with the cloths that are up and with none. Only shaded coral can tell: every
+// other patch ends the year the same, down to its history and where the seaweed spreads.
+pub fn shade_changes_nothing_else(game: Game, place: Place) -> Bool {
+  require not game.is_over() and game.reef.tub.is_empty()
+  require not place.is_shaded_by(game.cloths) or game.reef.at(place) is not :coral(_)
+  claim succeeds and result
+
+  var shaded = copy game, open = Game { ..game, cloths: [] }
+  shaded.obey(:next)
+  open.obey(:next)
+  shaded.reef.at(place) == open.reef.at(place)
 }

@@ -25,6 +25,8 @@ pub fn Exposure.warmth(self) -> Int {
 }
 
 pub fn Exposure.light(self) -> Int {
+  claim if @is_shaded { 2 * result <= @zone.light <= 2 * result + 1 } else { result == @zone.light }
+
   if @is_shaded { @zone.light / 2 } else { @zone.light }
 }
 

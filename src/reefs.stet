@@ -214,6 +214,15 @@ fn Reef.seaweed_sides(self, place: Place) -> Size {
 // The percent chance that seaweed takes a patch of bare rock in a year.
 fn seaweed_chance(seaweed_sides: Size) -> Int { 3 + 12 * seaweed_sides }
 
+// A year's dice: a number below 100 for each patch, whatever is on it or over it.
+pub data Dice { rolls: [Int; patch_count], next_rng: random.Rng }
+
+pub fn roll_dice(take rng: random.Rng) -> Dice {
+  var rolls = [0; patch_count]
+  for edit roll in rolls { roll = rng.below(100) }
+  Dice { rolls, next_rng: rng }
+}
+
 // All that a year may do to a patch. A colony's algae follow from its own tissue and the water over
 // it, whatever its size, its neighbors and the dice were. It's gone only if its size came to 0.
 spec fn is_year_older(
@@ -222,10 +231,11 @@ spec fn is_year_older(
   summer: Summer,
   exposure: Exposure,
   seaweed_sides: Size,
+  roll: Int,
 ) -> Bool {
   match before {
     :sand | :seaweed => after == before
-    :rock => after is :rock | :seaweed
+    :rock => if roll < seaweed_chance(seaweed_sides) { after is :seaweed } else { after is :rock }
     :coral(was) => {
       year = was.tissue.after_year(summer.water(exposure))
       size = colonies.size_after(was.size, year, exposure, seaweed_sides)
@@ -263,10 +273,12 @@ pub spec fn year_passed_at(
   place: Place,
   summer: Summer,
   cloths: [Place],
+  dice: Dice,
 ) -> Bool {
+  roll = dice.rolls[place.index()]
   exposure = Exposure { zone: place.zone(), is_shaded: place.is_within_one_of(cloths) }
   seaweed_sides = before.seaweed_beside(place)
-  is_year_older(before.at(place), after.at(place), summer, exposure, seaweed_sides)
+  is_year_older(before.at(place), after.at(place), summer, exposure, seaweed_sides, roll)
     and is_remembered(before.at(place), after, place, summer, exposure, seaweed_sides)
 }
 
@@ -279,7 +291,7 @@ fn Reef.pass_year_at(
   seaweed_sides: Size,
   roll: Int,
 ) {
-  claim is_year_older((old self).at(place), @at(place), summer, exposure, seaweed_sides)
+  claim is_year_older((old self).at(place), @at(place), summer, exposure, seaweed_sides, roll)
   claim is_remembered((old self).at(place), self, place, summer, exposure, seaweed_sides)
   claim same_elsewhere(old self, self, place) and (old @losses).is_prefix_of(@losses)
 
@@ -296,15 +308,21 @@ fn Reef.pass_year_at(
 
 // Takes the reef through the year that ends with this summer, under cloths with these centers.
 pub fn Reef.pass_year(edit self, summer: Summer, edit rng: random.Rng, cloths: [Place] = []) {
-  claim every place: Place { year_passed_at(old self, self, place, summer, cloths) }
-  claim @tub == old @tub
+  claim every place: Place {
+    year_passed_at(old self, self, place, summer, cloths, roll_dice(old rng))
+  }
+
+  claim @tub == old @tub and rng == roll_dice(old rng).next_rng
+
+  dice = roll_dice(rng)
+  rng = dice.next_rng
 
   // Seaweed is counted first, so that what grows this year doesn't also spread this year.
   seaweed_sides = places.all().map(place => @seaweed_sides(place))
   for index in 0..patch_count {
     invariant every place: Place {
       if place.index() < index {
-        year_passed_at(old self, self, place, summer, cloths)
+        year_passed_at(old self, self, place, summer, cloths, dice)
       } else {
         @at(place) == (old self).at(place)
       }
@@ -312,7 +330,7 @@ pub fn Reef.pass_year(edit self, summer: Summer, edit rng: random.Rng, cloths: [
 
     place = Place.from_index(index)
     exposure = Exposure { zone: place.zone(), is_shaded: place.is_shaded_by(cloths) }
-    @pass_year_at(place, summer, exposure, seaweed_sides[index], rng.below(100))
+    @pass_year_at(place, summer, exposure, seaweed_sides[index], dice.rolls[index])
   }
 }
 

@@ -1,7 +1,7 @@
 // Summers, which grow warmer over the years and now and then bring a heatwave.
 import random
 import ./algae { Water, weeks_in_year }
-import ./places { Exposure }
+import ./places { Exposure, Zone }
 
 pub const last_summer = 20
 
@@ -114,6 +114,11 @@ fn draw_summer(number: SummerNumber, has_heatwave: Bool, sea: Sea, edit rng: ran
 
 // The water over a patch through the year that ends with this summer.
 pub fn Summer.water(self, exposure: Exposure) -> Water {
+  // Shade takes 0.8 degrees off the summer's peak, down to zero.
+  spec hottest = max(@peak + exposure.zone.warmth - if exposure.is_shaded { 8 } else { 0 }, 0)
+  claim every week in 0..40 { result[week] == 0 }
+  claim every week, percent in summer_curve { result[40 + week] == hottest * percent / 100 }
+
   peak = max(@peak + exposure.warmth(), 0)
   var water: Water = [0; weeks_in_year]
   for week, percent in summer_curve {
@@ -121,4 +126,11 @@ pub fn Summer.water(self, exposure: Exposure) -> Water {
   }
 
   water
+}
+
+// Shade never makes any week warmer.
+claim every summer: Summer, zone: Zone {
+  shaded = summer.water(Exposure { zone, is_shaded: true })
+  open = summer.water(Exposure { zone })
+  every week in 0..weeks_in_year { shaded[week] <= open[week] }
 }

@@ -1,5 +1,3 @@
-import ./places { Zone }
-
 fn Summer.open_water(self, zone: Zone) -> Water { @water(Exposure { zone }) }
 
 test "twenty summers grow warmer, and forecasts are close" (seed: u64) {
