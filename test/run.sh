@@ -13,6 +13,13 @@ expect_text '=== Summer 20 ==='
 expect_text 'the boat comes home'
 expect_text 'cut from #3'
 
+# A line that names a million places for cloths rigs just the boat's three.
+{ printf 'shade A1 B2 C3'; yes ' D4' | head -n 1000000 | tr -d '\n'; printf '\nnext\n'; } |
+  "$PROGRAM" --seed 1 --hot > out
+expect_text 'Cloths up: A1, B2, C3.'
+expect_text 'The boat has no cloth left.'
+expect_text '  under shade: flat 3.3, crest 0.0, slope 0.0'
+
 # Neither a ten-megabyte line nor a flood of mistakes stops the game or costs a dive.
 {
   head -c 10000000 /dev/zero | tr '\0' x
