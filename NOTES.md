@@ -1,8 +1,7 @@
 # Notes
 
 ## Open questions
-- Should the year that a colony dies show its heat, if it was shaded? A death's row has never shown heat, so it still doesn't. Its notes do end with `shaded`.
-- Is `exit` a name of its own? It's taken as another word for `quit`, so `exit now` answers `Type it like this: quit`.
+- Who gets what's left over when a split is uneven? The ticket that added `split` rounds down every piece, even the one that stays. That would lose coral, against SPEC.md and rule 2 below, so the piece that stays keeps the remainder: `split C4` on size 45 gives a fragment of 22 and leaves 23, not 22. If the remainder should be lost, SPEC.md and rule 2 have to change first.
 
 ## Rules that must always hold
 1. A fragment starts with its parent's mix of algae.
@@ -15,6 +14,8 @@
 8. A summer is called a heatwave just when it is one, both in its forecast and in its report.
 9. Shade changes only the heat and light of the patches that it covers, for one year. Every other patch ends that year exactly as it would have without it.
 10. No more cloths are ever up than the boat has, and rigging or taking one in never changes any coral or gains a dive.
+11. Every fragment of a split starts with its parent's algae and recent heat, and has a tag of its own.
+12. A split takes exactly one dive for each fragment, and one that's refused changes nothing.
 
 ## Other rules
 - A season is one yearly turn: the team dives, the cool months pass, and then a summer does. The map shows the reef at that summer's end, when bleaching is at its worst.
@@ -30,8 +31,11 @@
 - Every forecast ends with a line such as `  under shade: flat 9.2, crest 4.7, slope 0.0`. A report has it, with the real heat, just when a cloth was up through that summer, whatever it covered.
 - On the map, `^` directly follows the text of each shaded patch, and stands alone on sand. The columns don't move, so `G100++^` touches what's on its right.
 - In a history, a shaded year shows the heat that the colony met, and its notes end with `shaded`.
+- The row of a colony's death shows the heat that it met that year, shaded or not, and no algae.
 - The boat has one cloth, or three in hot seas. There, each heatwave and its forecast peak 0.4 degrees higher, and the title ends `(seed 1, hot seas)`. A seed keeps its reef, its other summers, its heatwaves' years and its seaweed's dice.
 - A fragment can be any size that leaves some of its parent, and is 10 by default. It carries its parent's recent heat too.
+- A split's fragments go into the tub behind any that are there, and histories show each as an ordinary cut, in the order of their tags. The piece that stays keeps the colony's tag, and its size ends the answer: `Split C4 into 3 pieces, leaving 15.`
+- `split` is corrected for no place or too many words, a bad place, or anything but a whole number from 2 to 6, in that order. Then it's refused for a finished game, no dives, too few dives, no coral, or a size that's less than the number of pieces, in that order.
 - Fragments wait in the tub, and leave it oldest first. A summer can't pass until they're all planted or dropped.
 - A coral is pale when algae fill less than 70% of it, and white below 35%. Each white week starves away 10% of it, and those weeks can run on into the next year.
 - While a summer is still to come, a map with white coral on it has a line after the line of cover: `White coral may starve further next year: B1, H2, C4.` It names every white colony on the reef, in the order of the list, and no fragment in the tub.
@@ -43,6 +47,6 @@
 - A forecast is within 0.3 degrees of the real peak, which can come to 1.6 degree-weeks of the heat that's shown. Help says so.
 - A bar of algae has a letter for each tenth of the coral that's filled. A larger share never has fewer letters than a smaller one.
 - Every colony has a tag that's never reused, which finds its history even after it has died or been dropped.
-- A command that takes no more words but is given some, such as `n 3`, does nothing, and answers with its full name: `Type it like this: next`. `help` ignores what follows it.
+- A command that takes no more words but is given some, such as `n 3`, does nothing, and answers with its full name: `Type it like this: next`. `exit` is another word for `quit`, so `exit now` answers `Type it like this: quit`. `help` ignores what follows it.
 - A mistyped command, a refused order or a history that finds no colony stops the rest of its line. What came before it stays done.
 - After the last summer, the map, the list and the histories can still be read. `quit`, `q`, `exit` or the end of the input exits with 0, and a bad option or unreadable input with 2. Output that can't be written exits with 101, or with 141 if it's a closed pipe.
