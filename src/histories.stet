@@ -64,7 +64,8 @@ fn entry_row(entry: Entry) -> List<Text> {
     :gave(fragment, size, left) => row(summer, "{size} cut off as #{fragment}", left)
     :planted(place) => row(summer, "planted at {place}")
     :dropped => row(summer, "dropped overboard")
-    :surveyed(seen) if seen.size == 0 => row(summer, survey_notes(seen), 0)
+    :surveyed(seen) if seen.size == 0 =>
+      row(summer, survey_notes(seen), 0, heat: heat_text(seen.peak_heat))
     :surveyed(seen) =>
       row(summer, survey_notes(seen), seen.size, seen.mix, heat_text(seen.peak_heat))
   }

@@ -62,7 +62,7 @@ test "a fragment's history runs from its cutting to its death" {
          1    10        88   3   1  GGGGGGGGG.  cut from #1
          1                                      planted at B1
          1     4  15.5   0   0   1  ..........  bleached, starved 6 wk, seaweed -3
-         2     0                                died, starved 26 wk, seaweed -3
+         2     0   4.3                          died, starved 26 wk, seaweed -3
     """
 }
 

@@ -358,6 +358,16 @@ test "hot seas are the same until a heatwave, which is forecast and reported hot
   ]
 }
 
+test "the row of a colony's death shows the heat that it met, shaded or not, and no algae" {
+  open = say("{"next;".repeat(5)} history #2")[5]
+  expect open.lines().last()
+    == "     5     0   7.8                          died, starved 8 wk, seaweed -9"
+
+  shaded = say("{"next;".repeat(4)} shade H2; next; history #2", :hot)[6]
+  expect shaded.lines().last()
+    == "     5     0   4.3                          died, starved 11 wk, seaweed -9, shaded"
+}
+
 test "a long history is printed whole" {
   var game = Game.new(1)
   for _ in 0..20 { _ = reply_to(edit game, "cut f6 1; drop; next") }
