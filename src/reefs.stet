@@ -45,9 +45,16 @@ pub proof fn given_tags_are_held(reef: Reef, tag: Int) {
   prove reef.holders(tag) == times_given(tag, reef.last_tag)
 }
 
+pub const min_pieces = 2
+pub const max_pieces = 6
+
+// How many pieces a split makes, counting the one that stays on the rock.
+pub type Pieces = Int where min_pieces <= it <= max_pieces
+
 pub type Refusal =
   | no_coral(Place)
   | too_small(Place, size: CoralSize)
+  | too_small_to_split(Place, size: CoralSize, pieces: Pieces)
   | occupied(Place)
   | overgrown(Place)
   | sandy(Place)
@@ -125,6 +132,15 @@ pub fn Reef.cut(edit self, place: Place, size: CoralSize, summer: Int) {
   } else {
     fail Refusal.no_coral(place)
   }
+}
+
+// Splits the colony at a place into equal pieces, and puts all but one in the tub. The one that
+// stays keeps any remainder, so that no coral is lost.
+pub fn Reef.split(edit self, place: Place, pieces: Pieces, summer: Int) {
+  size = @at(place).coral_size()
+  if size == 0 { fail Refusal.no_coral(place) }
+  if size < pieces { fail Refusal.too_small_to_split(place, size, pieces) }
+  for _ in 1..pieces { @cut(place, size / pieces, summer) }
 }
 
 // The tub's oldest fragment has moved to this place, with its size, its algae and its history.

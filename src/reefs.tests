@@ -17,6 +17,38 @@ test "a cut has to leave some of a colony" {
   expect reef.cut(at(each("B1", "C1", "J6")), 5, 1) fails :no_coral(_)
 }
 
+test "a split of any size loses no coral, or else is refused and changes nothing" {
+  (size, pieces) = (each(1..=100), each(2..=6))
+  before = Reef.new(List.filled(patch_count, Start.coral(size, golden)))
+  var reef = copy before
+  if size < pieces {
+    expect reef.split(at("A1"), pieces, 1) fails :too_small_to_split(_, _, _)
+    expect reef == before
+    return
+  }
+
+  reef.split(at("A1"), pieces, 1)
+  expect reef.tub.map(fragment => fragment.size) == List.filled(pieces - 1, size / pieces)
+  expect reef.at(at("A1")).coral_size() + reef.tub.sum(fragment => fragment.size) == size
+}
+
+test "each piece of a stressed colony has its algae and recent heat, and a tag of its own" {
+  var reef = small_reef(), rng = random.new(1)
+  reef.pass_year(scorching, edit rng)
+  :coral(parent) = copy reef.at(at("D1")) else panic("the rust colony died")
+  expect parent.tissue.heat > 0 and parent.tissue.mix != rusty
+
+  reef.split(at("D1"), 4, 2)
+  expect reef.at(at("D1")) is :coral(rest) and rest.tag == 2 and rest.tissue == parent.tissue
+  expect reef.tub.map(fragment => fragment.tag) == [3, 4, 5]
+  expect reef.tub.all(fragment => fragment.tissue == parent.tissue)
+}
+
+test "a split needs coral" {
+  var reef = small_reef()
+  expect reef.split(at(each("B1", "C1", "J6")), 2, 1) fails :no_coral(_)
+}
+
 test "a fragment needs bare rock" {
   var reef = small_reef()
   expect reef.plant(at("B1"), 1) fails :empty_tub

@@ -98,6 +98,8 @@ fn refusal_text(refusal: Refusal) -> Text {
     :reef(:no_coral(place)) => "There's no coral at {place}."
     :reef(:too_small(place, size)) =>
       "{place} is only size {size}, and a cut has to leave some of it."
+    :reef(:too_small_to_split(place, size, pieces)) =>
+      "{place} is only size {size}, too small for {pieces} pieces."
     :reef(:occupied(place)) => "A colony already grows at {place}."
     :reef(:overgrown(place)) => "Seaweed covers {place}. Clear it first."
     :reef(:sandy(place)) => "{place} is sand, and coral needs rock."
