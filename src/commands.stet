@@ -2,8 +2,10 @@
 import ./colonies { CoralSize }
 import ./games { Order }
 import ./places { Place }
+import ./reefs { Pieces }
 
 pub const usual_fragment_size = 10
+pub const usual_pieces = 2
 
 pub type Command =
   | orders(List<Order>)
@@ -14,13 +16,24 @@ pub type Command =
   | help
   | quit
 
-pub type Mistake = unknown_command | bad_place | bad_size | bad_colony | usage(example: Text)
+pub type Mistake =
+  | unknown_command
+  | bad_place
+  | bad_size
+  | bad_pieces
+  | bad_colony
+  | usage(example: Text)
 
 fn parse_place(word: Str) -> Place { places.parse(word) else fail Mistake.bad_place }
 
 fn parse_size(word: Str) -> CoralSize {
   number = word.to_int() else fail Mistake.bad_size
   CoralSize.of(number) else fail Mistake.bad_size
+}
+
+fn parse_pieces(word: Str) -> Pieces {
+  number = word.to_int() else fail Mistake.bad_pieces
+  Pieces.of(number) else fail Mistake.bad_pieces
 }
 
 fn parse_history(word: Str) -> Command {
@@ -35,6 +48,9 @@ pub fn parse(text: Str) -> Command {
     ["cut", place] => :orders([:cut(parse_place(place), usual_fragment_size)])
     ["cut", place, size] => :orders([:cut(parse_place(place), parse_size(size))])
     ["cut", ..] => fail Mistake.usage("cut C4, or cut C4 15")
+    ["split", place] => :orders([:split(parse_place(place), usual_pieces)])
+    ["split", place, pieces] => :orders([:split(parse_place(place), parse_pieces(pieces))])
+    ["split", ..] => fail Mistake.usage("split C4, or split C4 3")
     ["plant" | "p", _, ..] => :orders(words[1..].map(word => Order.plant(parse_place(word))))
     ["plant" | "p"] => fail Mistake.usage("plant D2")
     ["clear", _, ..] => :orders(words[1..].map(word => Order.clear(parse_place(word))))

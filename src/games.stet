@@ -2,7 +2,7 @@
 import random
 import ./colonies { CoralSize }
 import ./places { Place }
-import ./reefs { Reef }
+import ./reefs { Pieces, Reef }
 import ./seabed
 import ./weather { Sea, Summer, last_summer }
 
@@ -16,6 +16,7 @@ pub type SummerCount = Int where 0 <= it <= last_summer
 
 pub type Order =
   | cut(Place, size: CoralSize)
+  | split(Place, Pieces)
   | plant(Place)
   | clear(Place)
   | shade(Place)
@@ -26,6 +27,7 @@ pub type Order =
 pub type Refusal =
   | game_over
   | no_dives
+  | too_few_dives(needed: Dives, left: Dives)
   | fragments_waiting
   | already_rigged(Place)
   | no_cloth_left
@@ -84,9 +86,12 @@ pub fn Game.forecast(self) -> Summer? {
 }
 
 // Planting is part of the dive that cut the fragment, so nothing is ever stranded in the tub.
-table takes_dive(order: Order) -> Bool {
-  :cut(_, _) or :clear(_) or :shade(_)       => true
-  :plant(_) or :unshade(_) or :drop or :next => false
+fn dives_for(order: Order) -> Dives {
+  match order {
+    :split(_, pieces) => pieces - 1
+    :cut(_, _) | :clear(_) | :shade(_) => 1
+    :plant(_) | :unshade(_) | :drop | :next => 0
+  }
 }
 
 // The orders that the rules allow. A player is never stuck: the tub can always be emptied, and then
@@ -96,6 +101,8 @@ spec fn Game.allows(self, order: Order) -> Bool {
   match order {
     :cut(place, size) =>
       @dives_left > 0 and @reef.at(place) is :coral(parent) and size < parent.size
+    :split(place, pieces) =>
+      @dives_left >= pieces - 1 and @reef.at(place) is :coral(parent) and pieces <= parent.size
     :plant(place) => not @reef.tub.is_empty() and @reef.at(place) is :rock
     :clear(place) => @dives_left > 0 and @reef.at(place) is :seaweed
     :shade(place) => @dives_left > 0
@@ -115,6 +122,7 @@ pub fn Game.obey(edit self, order: Order) {
     match order {
       :next => @summers_passed == old @summers_passed + 1 and @dives_left == 5
       :cut(_, _) | :clear(_) | :shade(_) => @dives_left == old @dives_left - 1
+      :split(_, _) => old @dives_left - @dives_left == @reef.tub.size - (old @reef).tub.size
       :plant(_) | :unshade(_) | :drop => @dives_left == old @dives_left
     }
   }
@@ -130,7 +138,7 @@ pub fn Game.obey(edit self, order: Order) {
       :shade(place) => @cloths == old @cloths + [place]
       :unshade(place) => @cloths == (old @cloths).filter(center => center != place)
       :next => @cloths.is_empty() and @last_summer_had_shade == not (old @cloths).is_empty()
-      :cut(_, _) | :plant(_) | :clear(_) | :drop => @cloths == old @cloths
+      :cut(_, _) | :split(_, _) | :plant(_) | :clear(_) | :drop => @cloths == old @cloths
     }
   }
 
@@ -140,6 +148,7 @@ pub fn Game.obey(edit self, order: Order) {
   claim if succeeds {
     match order {
       :cut(place, size) => reefs.was_cut(old @reef, @reef, place, size, coming)
+      :split(place, pieces) => reefs.was_split(old @reef, @reef, place, pieces, coming)
       :plant(place) => reefs.was_planted(old @reef, @reef, place, coming)
       :clear(place) => reefs.was_cleared(old @reef, @reef, place)
       :shade(_) | :unshade(_) => @reef == old @reef
@@ -173,11 +182,14 @@ pub fn Game.obey(edit self, order: Order) {
   }
 
   if @is_over() { fail Refusal.game_over }
-  if takes_dive(order) and @dives_left == 0 { fail Refusal.no_dives }
+  dives = dives_for(order)
+  if dives > 0 and @dives_left == 0 { fail Refusal.no_dives }
+  if dives > @dives_left { fail Refusal.too_few_dives(dives, @dives_left) }
 
   summer = @summers[@summers_passed]
   match order {
     :cut(place, size) => @reef.cut(place, size, summer.number)
+    :split(place, pieces) => @reef.split(place, pieces, summer.number)
     :plant(place) => @reef.plant(place, summer.number)
     :clear(place) => @reef.clear(place)
     :shade(place) => @rig_cloth(place)
@@ -188,7 +200,7 @@ pub fn Game.obey(edit self, order: Order) {
     fail Refusal.reef(reason)
   }
 
-  if takes_dive(order) { @dives_left -= 1 }
+  @dives_left -= dives
 }
 
 fn Game.rig_cloth(edit self, place: Place) {

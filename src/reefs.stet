@@ -134,6 +134,55 @@ pub fn Reef.cut(edit self, place: Place, size: CoralSize, summer: Int) {
   }
 }
 
+// The tub has gained this many fragments of one size, behind those that it had. Each has its
+// parent's algae and the next tag, and the parent has lost just what they hold. The histories show
+// each as an ordinary cut.
+pub spec fn were_cut(
+  before: Reef,
+  after: Reef,
+  place: Place,
+  count: Int,
+  size: Int,
+  summer: Int,
+) -> Bool {
+  before.at(place) is :coral(parent)
+    and after.at(place) is :coral(rest)
+    and rest.tag == parent.tag
+    and rest.size == parent.size - count * size
+    and rest.tissue == parent.tissue
+    and parent.history.is_prefix_of(rest.history)
+    and rest.history.size == parent.history.size + count
+    and before.tub.is_prefix_of(after.tub)
+    and after.tub.size == before.tub.size + count
+    and after.last_tag == before.last_tag + count
+    and same_elsewhere(before, after, place)
+    and every index in 0..count {
+      fragment = after.tub[before.tub.size + index]
+      entry = rest.history[parent.history.size + index]
+      fragment.size == size
+        and fragment.tissue == parent.tissue
+        and fragment.tag == before.last_tag + index + 1
+        and fragment.history
+          == [Entry { summer, event: :cut_from(parent.tag, fragment.size, parent.tissue.mix) }]
+        and entry.summer == summer
+        and entry.event is :gave(tag, given, left)
+        and tag == fragment.tag
+        and given == size
+        and left == parent.size - (index + 1) * size
+    }
+}
+
+pub spec fn was_split(
+  before: Reef,
+  after: Reef,
+  place: Place,
+  pieces: Pieces,
+  summer: Int,
+) -> Bool {
+  before.at(place) is :coral(parent)
+    and were_cut(before, after, place, pieces - 1, parent.size / pieces, summer)
+}
+
 // Splits the colony at a place into equal pieces, and puts all but one in the tub. The one that
 // stays keeps any remainder, so that no coral is lost.
 pub fn Reef.split(edit self, place: Place, pieces: Pieces, summer: Int) {

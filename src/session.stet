@@ -4,7 +4,7 @@ import ./commands { Command, Mistake }
 import ./games { Game, Order, Refusal }
 import ./help
 import ./histories
-import ./reefs
+import ./reefs { max_pieces, min_pieces }
 import ./reports
 
 type UnknownTag { tag: Int }
@@ -68,6 +68,8 @@ fn confirmation(game: Game, order: Order) -> Text {
   match order {
     :cut(place, size) =>
       "Cut {size} from {place}, leaving {game.reef.at(place).coral_size()}. {boat}"
+    :split(place, pieces) =>
+      "Split {place} into {pieces} pieces, leaving {game.reef.at(place).coral_size()}. {boat}"
     :plant(place) => "Planted at {place}. {boat}"
     :clear(place) => "Cleared {place}. {boat}"
     :shade(place) => "Shaded {place}. {boat}"
@@ -82,6 +84,7 @@ fn mistake_text(mistake: Mistake) -> Text {
     :unknown_command => "That isn't a command. Type help for the list."
     :bad_place => "A place is a column and a row of the map, from A1 to J6."
     :bad_size => "A size is a whole number from 1 to {full_size}."
+    :bad_pieces => "A split makes {min_pieces} to {max_pieces} pieces."
     :bad_colony => "Name a colony by its place, such as C4, or its tag, such as #3."
     :usage(example) => "Type it like this: {example}"
   }
@@ -91,6 +94,7 @@ fn refusal_text(refusal: Refusal) -> Text {
   match refusal {
     :game_over => "The last summer is over. You can still use map, list, history and quit."
     :no_dives => "The boat has no dives left. Type next to let the summer pass."
+    :too_few_dives(needed, left) => "That takes {needed} dives, and the boat has {left}."
     :fragments_waiting => "Fragments can't last a year in the tub. Plant or drop them first."
     :already_rigged(place) => "A cloth is already centered on {place}."
     :no_cloth_left => "The boat has no cloth left. Take one in with unshade."
