@@ -20,6 +20,12 @@ Leave out `--seed` for a new reef and new weather. With seed 1, a first turn cou
 
 `next` lets a year pass and prints the map. There, `G52+` is a gold colony of size 52 that grew, `t30-` is a pale tan one that shrank, and `W` is bleached white. The forecast says when a heatwave is coming, and a line under the map names the white coral that may starve further next year. `help` explains the rest, and `quit`, `q` or `exit` leaves. Games aren't saved.
 
+### Splitting
+
+`split C4 3` divides the colony at C4 into 3 equal pieces, and `split C4` halves it. A split makes 2 to 6 pieces. One stays on the rock and keeps the colony's tag. The others go into the tub as fragments, behind any that are there, and each takes a dive, just as if you had cut it.
+
+Each fragment is the colony's size divided by the number of pieces, rounded down. The piece that stays keeps any remainder, so no coral is lost: halving 45 gives a fragment of 22, and leaves 23.
+
 ### Shade
 
 `shade C4` rigs a cloth over C4 and the eight patches around it, which the map marks with `^`. Their next summer peaks 0.8 degrees cooler, and every forecast says what heat that comes to. It costs a dive, and half of those patches' light for the year, so their coral grows slower. Overlapping cloths do no more than one, and every cloth comes back to the boat when the summer ends.

@@ -1,9 +1,10 @@
 // The instructions. Their numbers come from the rules, so that they can't fall out of date.
 import ./algae { Kind }
 import ./colonies { seaweed_toll }
-import ./commands { usual_fragment_size }
+import ./commands { usual_fragment_size, usual_pieces }
 import ./games { dives_per_summer, goal_cover }
 import ./places { shade_cooling }
+import ./reefs { max_pieces, min_pieces }
 import ./reports { heat_text }
 import ./weather { Sea, forecast_error, forecast_heat_error, last_summer }
 
@@ -41,6 +42,8 @@ pub fn instructions() -> Text {
   surge = heat_text(Sea.hot.surge)
   """
     cut C4 [SIZE]    Cut a fragment, of size {usual_fragment_size} unless you say, into the tub. 1 dive.
+    split C4 [N]     Split a colony into {min_pieces} to {max_pieces} equal pieces, {usual_pieces} unless you say. One
+                     stays, with any remainder. The rest go in the tub. 1 dive each.
     plant D2 ...     Plant the tub's oldest fragment on bare rock. Free.
     clear E5 ...     Clear seaweed down to bare rock. 1 dive for each patch.
     shade C4 ...     Rig a cloth over a patch and the eight around it. 1 dive each.

@@ -11,6 +11,16 @@ test "the instructions say how wrong a forecast can be" {
   expect text.contains("(0.3 degrees at summer's peak)")
 }
 
+test "the instructions explain a split, its remainder and what it costs" {
+  expect instructions().contains(
+    each(
+      "\nsplit C4 [N]",
+      "2 to 6 equal pieces, 2 unless you say",
+      "stays, with any remainder. The rest go in the tub. 1 dive each.",
+    )
+  )
+}
+
 expect welcome(1, :ordinary).contains("The boat has 1 shade cloth to")
 expect welcome(1, :hot).contains("The boat has 3 shade cloths to")
 
