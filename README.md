@@ -41,7 +41,8 @@ Each fragment is the colony's size divided by the number of pieces, rounded down
 These hold for every order that's given to `Game.obey`, which is the only way to change a game:
 
 - A fragment has the size that was ordered, and its parent's mix of algae and recent heat. It still has them when it's planted. The parent shrinks by exactly the fragment's size.
-- Cutting, planting and clearing change no other patch, and never change the total amount of coral.
+- A split puts one fragment in the tub for each piece but the one that stays, behind any that are there, and takes exactly one dive for each. Each has the colony's size divided by the number of pieces, rounded down, its parent's algae and recent heat, and a new tag of its own. The colony keeps its tag and all the rest of its coral, and the histories record each fragment as an ordinary cut, in the order of their tags.
+- Cutting, splitting, planting and clearing change no other patch, and never change the total amount of coral.
 - A patch has room for one colony, by its type. Planting works only on bare rock, and no dive removes or replaces a colony.
 - A colony's algae after a year follow from its own mix, its own recent heat and its zone's water, shaded or not, alone. That water is from the real summer, which the game then keeps for its report, and not from the forecast.
 - Its size follows from those algae, its old size, its zone, its shade and the seaweed that shared an edge with it when the year began. From the size that it would have reached, each white week takes 10% and each patch of seaweed 3, even if it fills its patch.

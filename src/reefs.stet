@@ -186,10 +186,21 @@ pub spec fn was_split(
 // Splits the colony at a place into equal pieces, and puts all but one in the tub. The one that
 // stays keeps any remainder, so that no coral is lost.
 pub fn Reef.split(edit self, place: Place, pieces: Pieces, summer: Int) {
+  claim succeeds == ((old self).at(place) is :coral(parent) and pieces <= parent.size)
+  claim if succeeds { was_split(old self, self, place, pieces, summer) } else { self == old self }
+  claim @total_coral() == (old self).total_coral()
+
   size = @at(place).coral_size()
   if size == 0 { fail Refusal.no_coral(place) }
   if size < pieces { fail Refusal.too_small_to_split(place, size, pieces) }
-  for _ in 1..pieces { @cut(place, size / pieces, summer) }
+
+  fragment_size = size / pieces
+  for done in 0..pieces - 1 {
+    invariant were_cut(old self, self, place, done, fragment_size, summer)
+    invariant @total_coral() == (old self).total_coral()
+
+    @cut(place, fragment_size, summer)
+  }
 }
 
 // The tub's oldest fragment has moved to this place, with its size, its algae and its history.
