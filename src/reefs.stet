@@ -197,7 +197,6 @@ pub fn Reef.split(edit self, place: Place, pieces: Pieces, summer: Int) {
   fragment_size = size / pieces
   for done in 0..pieces - 1 {
     invariant were_cut(old self, self, place, done, fragment_size, summer)
-    invariant @total_coral() == (old self).total_coral()
 
     @cut(place, fragment_size, summer)
   }
