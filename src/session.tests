@@ -485,6 +485,29 @@ test "through a whole game of random orders, every colony is in exactly one plac
   }
 }
 
+test "through a whole game, a split does just what the same cuts would, or nothing" (seed: u64) {
+  var game = Game.new(seed), by_hand = Game.new(seed), rng = random.new(seed)
+  while not game.is_over() {
+    for _ in 0..30 {
+      place = Place.from_index(rng.below(places.patch_count))
+      pieces = 2 + rng.below(5)
+      size = by_hand.reef.at(place).coral_size()
+      if pieces <= size and pieces - 1 <= by_hand.dives_left {
+        _ = reply_to(edit by_hand, "cut {place} {size / pieces};".repeat(pieces - 1))
+      }
+
+      _ = reply_to(edit game, "split {place} {pieces}")
+      _ = reply_to(edit game, "plant {place}")
+      _ = reply_to(edit by_hand, "plant {place}")
+      expect (game.reef, game.dives_left) == (by_hand.reef, by_hand.dives_left)
+    }
+
+    ending = "{"drop;".repeat(game.reef.tub.size)} next"
+    _ = reply_to(edit game, ending)
+    _ = reply_to(edit by_hand, ending)
+  }
+}
+
 // Plays a line in 2 MB, and throws its answers away.
 fn play_in_little_memory(line: Str) {
   tasks.isolated(limits: tasks.Limits { memory: 2 << 20 }, () => {

@@ -20,6 +20,11 @@ expect_text 'Cloths up: A1, B2, C3.'
 expect_text 'The boat has no cloth left.'
 expect_text '  under shade: flat 3.3, crest 0.0, slope 0.0'
 
+# A line of a million splits stops when the boat's dives run out.
+{ yes 'split D5;' | head -n 1000000 | tr -d '\n'; echo; } | "$PROGRAM" --seed 1 > out
+expect_text 'Split D5 into 2 pieces, leaving 2. 0 dives left.'
+expect_text 'The boat has no dives left.'
+
 # Neither a ten-megabyte line nor a flood of mistakes stops the game or costs a dive.
 {
   head -c 10000000 /dev/zero | tr '\0' x
