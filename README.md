@@ -38,16 +38,17 @@ Each fragment is the colony's size divided by the number of pieces, rounded down
 
 ## What's proved
 
-These hold for every order that's given to `Game.obey`, which is the only way to change a game:
+An order is one cut, split, planting, clearing or drop, one cloth rigged or taken in, or `next`. These hold for every order that's given to `Game.obey`, which is the only way to change a game:
 
 - A fragment has the size that was ordered, and its parent's mix of algae and recent heat. It still has them when it's planted. The parent shrinks by exactly the fragment's size.
-- A split puts one fragment in the tub for each piece but the one that stays, behind any that are there, and takes exactly one dive for each. Each has the colony's size divided by the number of pieces, rounded down, its parent's algae and recent heat, and a new tag of its own. The colony keeps its tag and all the rest of its coral, and the histories record each fragment as an ordinary cut, in the order of their tags.
+- A split leaves one piece on the rock, with the colony's tag and any remainder. The others go into the tub as fragments, behind any that are there, and each takes exactly one dive.
+- Each fragment of a split is the colony's size divided by the number of pieces, rounded down. It has its parent's algae and recent heat, and a new tag of its own. Histories record these as ordinary cuts, in the order of their tags.
 - Cutting, splitting, planting and clearing change no other patch, and never change the total amount of coral.
-- A patch has room for one colony, by its type. Planting works only on bare rock, and no dive removes or replaces a colony.
-- A colony's algae after a year follow from its own mix, its own recent heat and its zone's water, shaded or not, alone. That water is from the real summer, which the game then keeps for its report, and not from the forecast.
-- Its size follows from those algae, its old size, its zone, its shade and the seaweed that shared an edge with it when the year began. From the size that it would have reached, each white week takes 10% and each patch of seaweed 3, even if it fills its patch.
+- A patch never holds two colonies. Planting works only on bare rock, and no dive removes or replaces a colony.
+- A colony's algae after a year depend only on its own mix, its own recent heat and its zone's water, shaded or not. That water is from the real summer, which the game then keeps for its report, and not from the forecast.
+- Its new size depends only on how its algae fared, its old size, its zone, its shade and the seaweed that shared an edge with it when the year began. From the size that it would have reached, each white week takes 10% and each patch of seaweed 3, even if it fills its patch.
 - A colony dies just when its size comes to 0, and seaweed takes its patch. One with no white week and no seaweed beside it never dies. Coral never appears by itself, sand stays sand, and seaweed stays until it's cleared.
-- Each cut, planting, drop and year adds a true, dated record to the colony's history, and nothing is ever taken out. A dead colony is kept with its place and its last year's record.
+- Each cut, planting, drop and year adds a dated record to the colony's history, and nothing is ever taken out. The sizes and algae in it are the colony's real ones. A dead colony is kept with its place and its last year's record.
 - No more cloths are ever up than the boat has: one, or three in hot seas. Rigging one takes a dive, taking one in gains none, and neither changes the reef or the tub. A cloth stays up until it's taken in or the summer ends, and no longer.
 - A cloth shades just the square of nine patches around its center, and overlapping ones do no more than one. Every patch but shaded coral ends the year exactly as it would have with no cloth up, down to its history and the spread of seaweed.
 - A game has twenty summers, with at most five dives before each. An order is obeyed exactly when the rules allow it, so the way to the next summer is never barred. A refused order changes nothing.
@@ -58,19 +59,27 @@ And these hold of the algae, the weather and the logbook:
 - With all else equal, more food never leaves a colony smaller. If it has at least 20 food, room to grow, no white week and no seaweed beside it, then 20 more always leaves it larger, or 26 more under shade.
 - Under shade, a summer peaks 0.8 degrees cooler than its zone's, never below zero, and no week is warmer than in the open. The light is half the zone's, rounded down.
 - Heat builds up: each week adds its warmth to at least half of the heat before, rounded down.
-- A week that's too hot for a kind always drives some of it out: at least 1% for each tenth of a degree-week too many, up to 60%. A week that every kind bears never pales a healthy coral.
+- A week that's too hot for a kind always drives some of it out. It loses at least 1% for each tenth of a degree-week too many, counting up to 6 degree-weeks. A week that every kind bears never pales a healthy coral.
 - In a pale or white coral, every kind that bears the week's heat multiplies. A hotter week never leaves less of a kind that still bears it.
 - Summers 1 to 5, 6 to 10, 11 to 15 and 16 to 20 each have exactly one heatwave. It's never the first summer or the last, and two never come in a row. A forecast peak is within 0.3 degrees of the real one, and no order changes the weather.
 - The coming summer's forecast and each past summer are marked as a heatwave just when the real summer is one, however low or high the forecast is. Printing that mark in their headings is only tested.
 - Each tag that's been given out is on exactly one colony, living or lost, and finds a history.
 - Asking for a history, the list, the map or help changes nothing, and is refused only if no such colony is there.
-- No index, division, overflow or range can fail in the game's own code, so a mix never overfills its coral. That leaves out plain counts, such as the next tag, which no game could take past 64 bits.
+- A mix of algae never overfills its coral.
+- The game's own code never crashes on a bad index, a division by zero or a number that's out of range. That leaves out plain counts, such as the next tag, which no game could take past 64 bits.
 
 ## What's only tested
 
-The proofs start at a command, and stop before any text. Turning a typed line into commands is only tested, and so is that a slip stops the rest of its line. So are the exit codes and all that's printed: the map and its marks for shade, the boat's line, the bars of algae, the heat in a report and when it has a line for shade, the cover, the warning about white coral and the verdict. So are which reason a refusal gives, and that a printed history shows the right colony, and all of its records. A forecast is shown as the heat that builds up, and not as a peak, and it's only tested that this is within 1.6 degree-weeks of the real heat.
+The proofs start at a single order, and stop before any text. It's only tested that a typed line becomes the right orders, that each is given once and in turn, and that a slip stops the rest of its line. So are the exit codes and all that's printed: the map and its marks for shade, the boat's line, the bars of algae, the heat in a report and when it has a line for shade, the cover, the warning about white coral and the verdict. So are which reason a refusal gives, and that a printed history shows the right colony, and all of its records. A forecast is shown as the heat that builds up, and not as a peak, and it's only tested that this is within 1.6 degree-weeks of the real heat.
 
-The proofs about a year use the game's own formulas, so beyond the rules above, those are only tested. They are the zone of each row, each zone's warmth and light, the shape of a summer's weeks, the rates at which heat fades and algae die and multiply, that a year runs its 52 weeks in its water and adds up their food and white weeks, and how much a colony grows on that food. The starting reef, the odds that seaweed spreads, the warming trend, how hot a heatwave is, that hot seas add 0.4 degrees to it and keep the rest of a seed's game, and that a seed repeats a game are only tested too.
+The proofs about a year use the game's own formulas, so beyond the rules above, those are only tested:
+
+- The zone of each row, each zone's warmth and light, and the shape of a summer's weeks.
+- How fast heat fades and algae die and multiply, and that no week takes more than 60% of a kind.
+- That a year runs its 52 weeks in its water, adds up their food and white weeks, and finds the heat that a history shows.
+- How much a colony grows on its food and light, and so that shade slows its growth.
+
+The starting reef, the odds that seaweed spreads, the warming trend, how hot a heatwave is, that hot seas add 0.4 degrees to it and keep the rest of a seed's game, and that a seed repeats a game are only tested too.
 
 Scripted teams play whole games to test the balance. On the seeds 0 to 39, a careful team that halves its parents wins this many games of 40:
 
