@@ -19,3 +19,40 @@ No bug found.
 
 ### What's called proved
 In a scratch copy, I made four slips at once, and `stet prove` still passed: growth ignored shade's dim light, a history's heat was always 0.0, a hot week could take all of a kind, and a command's orders ran backward. The committed game has none of them. README.md now says that these things are only tested.
+
+## 2027-01-06, at dde2671, a second look
+
+One bug: rule 7 of NOTES.md doesn't hold as it's written. I found no wrong answer, lost coral or panic.
+
+### The bug: matching algae to depth doesn't always win far more often
+**Input.** Play the seeds 0 to 39 with the careful team of balance.tests, halving its parents, and one of these changes:
+
+- **A.** It never looks at algae, and cuts the biggest colony in the same zone as the site. It plays in ordinary seas with no shade.
+- **B.** As A, but in hot seas with shade. In placing a cloth, it counts only the coral in rows 1 to 4.
+- **C.** It cuts only tan, in hot seas with B's shade. It plants in the deepest zone that has bare rock, and there away from seaweed as before.
+
+**Right answer.** By rule 7, the same team wins far more often by matching than by cutting without looking or cutting one kind, with shade and in hot seas too. The tests take that to mean over twice as often.
+
+**What the game did.** The wins are nearly level:
+
+| | Matching, of 40 | That team, of 40 | Matching, of 400 | That team, of 400 |
+|-|-:|-:|-:|-:|
+| A | 38 | 37 | 351 | 315 |
+| B | 24 | 21 | 204 | 205 |
+| C | 7 | 9 | 98 | 87 |
+
+The games of 40 are from a scratch copy in which only balance.tests was changed. Those of 400 are on the seeds 2000 to 2399, by a similar team of my own that types into the built game. It comes within one win of every figure in README.md's table.
+
+A matters most, since it's a natural way to play, and the ticket that made the rule didn't want a player to be able to ignore the algae. Its reef can end up matched without the player choosing that, as it did on seed 1. README.md's figures are still true, and the tickets set both those figures and the game's numbers. So **the owner has to choose** between changing the balance and narrowing rule 7 to the teams in README.md.
+
+### What else I tried
+- The balance with other thresholds for clearing seaweed, and with cloths placed over just gold and tan in rows 1 to 4.
+- 1,500 whole games by five teams, half in hot seas, played through pipes with each answer read before the next order. I used no model, and checked the game's output against itself and against its help:
+  - In 858,000 yearly rows of histories, the heat was always that of the summer's report, for the colony's zone and shade. Every bar of algae was within a letter of its percents, and never showed a smaller share as the larger.
+  - No forecast was out by more than 1.6 degree-weeks, shaded or not.
+  - Of 19,661 times that a colony went from healthy to white to recovered, none left it with more gold and no more rust.
+- 500 pairs of games that differed by one cloth, in an arbitrary place and year. Two summers later, it had cost a colony at most 13 of size.
+
+### Also for the owner to decide
+1. **An ordinary summer can be hotter than a heatwave in the same game.** On seed 70, with only `next`, summer 2 is a heatwave at 10.7 on the flat, and summer 20 isn't one at 11.4. This happened in 28 of the 1,500 games. A heatwave is judged against the warming trend, but help, README.md and NOTES.md don't say so. Should they?
+2. **Unwarned starving, point 2 of the last review, can cost 30% of a colony.** A pale colony starved in the next year 1,950 times in those games, counting only years whose heat every kind bears. It lasted up to three weeks, and took one colony from 100 to 70 in a year whose history shows heat 0.0. Three small ones died, all with seaweed beside them.
