@@ -13,8 +13,8 @@ fn reply_to(edit game: Game, line: Str) -> Reply {
 }
 
 // With seed 1, C4 has a gold colony of size 45, A1 and B1 are rock, D1 is seaweed and E1 is sand.
-fn say(line: Str, sea: Sea = :ordinary) -> List<Text> {
-  var game = Game.new(1, sea)
+fn say(line: Str, sea: Sea = :ordinary, seed: u64 = 1) -> List<Text> {
+  var game = Game.new(seed, sea)
   reply_to(edit game, line).texts
 }
 
@@ -231,6 +231,67 @@ test "the warning names just the colonies that the list calls bleached" (seed: u
 
     game.obey(:next)
   }
+}
+
+// The lines between a report's line of cover and its forecast.
+fn warnings(report: Str) -> List<Text> {
+  lines = report.lines()
+  cover = lines.find_where(line => line.starts_with("Coral covers")) else panic("there's no cover")
+  forecast =
+    lines.find_where(line => line.starts_with("Heat forecast")) else panic("there's no forecast")
+  lines[cover + 1..forecast].map(line => "{line}")
+}
+
+// The summer, size, heat and notes in a history's last row.
+fn last_year(history: Str) -> Text {
+  row = history.lines().last() else panic("there's no history")
+  "{row[..18]}{row[42..]}".words().list().join(" ")
+}
+
+test "pale coral that last summer's heat will turn white is warned of, after the white coral" {
+  texts = say("next; next; map; next", seed: 175)
+  report = texts[each(1, 2)]
+  expect warnings(report) == [
+    "White coral may starve further next year: D2.",
+    "Pale coral will turn white and starve next year: J4.",
+  ]
+  expect cell_at(report, "D3")[0] is 'g' | 't' | 'r'
+  expect cell_at(texts[3], "J4") == "G80-" and warnings(texts[3]).is_empty()
+}
+
+test "a pale fragment is warned of once it's planted, and starves even under shade on the slope" {
+  texts = say("next; next; cut J4 40; map; plant A6; shade A6; map; next; history A6", seed: 175)
+  expect last_year(texts[8]) == "3 36 0.0 recovered, starved 2 wk, shaded"
+  expect warnings(texts[3]).last() == "Pale coral will turn white and starve next year: J4."
+  expect warnings(texts[6]).last() == "Pale coral will turn white and starve next year: J4, A6."
+}
+
+test "pale coral is warned of when none is white" {
+  texts = say("next;".repeat(15), :hot)
+  expect cell_at(texts[13], "F2")[0] is 'g' | 't' | 'r'
+  expect ["D5", "F6"].map(name => cell_at(texts[14], name)) == ["G71--", "G74--"]
+  expect warnings(texts[13]) == ["Pale coral will turn white and starve next year: D5, F6."]
+}
+
+test "coral that's nearly white isn't warned of if it will recover" {
+  texts = say("{"next;".repeat(5)} history B4", seed: 5)
+  expect cell_at(texts[3], "B4") == "t91++"
+  expect warnings(texts[3]) == ["White coral may starve further next year: I1, D3."]
+  expect last_year(texts[5]) == "5 97 3.3 healthy, seaweed -3"
+}
+
+test "of two pale colonies that look alike, only the one that will starve is warned of" {
+  texts = say("{"next;".repeat(20)} history B6; history J6", :hot, seed: 275)
+  expect ["B6", "J6"].map(name => cell_at(texts[18], name)) == ["g94=", "g94="]
+  expect last_year(texts[20]) == "20 74 0.1 recovered, starved 2 wk, seaweed -6"
+  expect last_year(texts[21]) == "20 94 0.1 healthy, seaweed -6"
+  expect warnings(texts[18]).last() == "Pale coral will turn white and starve next year: B6."
+}
+
+test "after the last summer, pale coral has no next year to be warned of" {
+  texts = say("{"next;".repeat(19)} clear A3; cut C5 40; plant A3; next; map", seed: 3)
+  report = texts[each(22, 23)]
+  expect cell_at(report, "A3") == "g51++" and not report.contains("Pale coral")
 }
 
 test "a split is in the histories as ordinary cuts" {
