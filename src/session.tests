@@ -294,6 +294,60 @@ test "after the last summer, pale coral has no next year to be warned of" {
   expect cell_at(report, "A3") == "g51++" and not report.contains("Pale coral")
 }
 
+// The places in the warning that begins with these words.
+fn warned_of(report: Str, opening: Str) -> List<Place> {
+  lines = warnings(report)
+  line = lines.first_where(warning => warning.starts_with(opening)) else return []
+  names = line.cut_text(": ").1 else panic("the warning names no place")
+  names.trim_suffix(".").split(',').map(name => at(name.trim()))
+}
+
+// Rigs some cloths, and plants fragments wherever chance puts them. Some may be left in the tub.
+fn dive_at_random(edit game: Game, edit rng: random.Rng) {
+  for _ in 0..rng.below(3) {
+    _ = reply_to(edit game, "shade {Place.from_index(rng.below(60))}")
+  }
+
+  for _ in 0..60 {
+    place = Place.from_index(rng.below(60))
+    lines: List<Text> = if game.reef.tub.is_empty() {
+      ["split {place}"]
+    } else {
+      ["clear {place}", "plant {place}"]
+    }
+
+    for line in lines { _ = reply_to(edit game, line) }
+  }
+}
+
+// The colonies that would starve in the coming year even if its summer brought no warmth at all.
+fn starving_without_a_summer(game: Game) -> List<Place> {
+  places.all().filter(place => {
+    game.reef.at(place) is :coral(colony) and colony.tissue.after_year([0; 52]).weeks_bleached > 0
+  })
+}
+
+test "no coral starves unwarned before summer, and pale coral that's warned of does starve" (
+  seed: u64,
+  sea: Sea,
+) {
+  var game = Game.new(seed, sea), rng = random.new(seed)
+  while not game.is_over() {
+    dive_at_random(edit game, edit rng)
+    map = reports.status(game)
+    (white, pale) = (warned_of(map, "White coral"), warned_of(map, "Pale coral"))
+    expect pale == starving_without_a_summer(game).filter(place => not white.has(place))
+
+    before = copy game.reef
+    _ = reply_to(edit game, "{"drop;".repeat(game.reef.tub.size)} next")
+    for place in pale {
+      :coral(colony) = before.at(place) else panic("the warning names no coral")
+      year = last_year(reply_to(edit game, "history #{colony.tag}").texts[0])
+      expect year.starts_with("{game.summers_passed} ") and year.contains("starved")
+    }
+  }
+}
+
 test "a split is in the histories as ordinary cuts" {
   texts = say("split C4 3; history C4; history #8")
   expect texts.join("\n") == """

@@ -1,3 +1,5 @@
+import ./algae { Tissue }
+
 fn Summer.open_water(self, zone: Zone) -> Water { @water(Exposure { zone }) }
 
 test "twenty summers grow warmer, and forecasts are close" (seed: u64) {
@@ -70,4 +72,17 @@ test "the heat that's forecast is within 1.6 degree-weeks of the real heat" {
   }
 
   expect worst == 16 and worst == forecast_heat_error
+}
+
+// The map warns only of white and pale coral, so this is what makes its two warnings enough.
+test "coral that any summer leaves healthy doesn't starve without more warmth" (start: Tissue) {
+  for peak in 0..=40 {
+    summer = Summer { number: 1, peak, forecast: peak, is_called_heatwave: false }
+    for zone in Zone.all {
+      tissue = start.after_year(summer.open_water(zone)).tissue
+      if tissue.mix.condition() is :healthy {
+        expect tissue.after_year([0; weeks_in_year]).weeks_bleached == 0
+      }
+    }
+  }
 }
