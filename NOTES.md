@@ -16,6 +16,8 @@
 10. No more cloths are ever up than the boat has, and rigging or taking one in never changes any coral or gains a dive.
 11. Every fragment of a split starts with its parent's algae and recent heat, and has a tag of its own.
 12. A split takes exactly one dive for each fragment, and one that's refused changes nothing.
+13. No colony on the reef starves before next summer's warmth begins unless one of the map's two warnings names it.
+14. Every colony that the line about pale coral names does starve next year, whatever the weather or shade.
 
 ## Other rules
 - A season is one yearly turn: the team dives, the cool months pass, and then a summer does. The map shows the reef at that summer's end, when bleaching is at its worst.
@@ -39,6 +41,7 @@
 - Fragments wait in the tub, and leave it oldest first. A summer can't pass until they're all planted or dropped.
 - A coral is pale when algae fill less than 70% of it, and white below 35%. Each white week starves away 10% of it, and those weeks can run on into the next year.
 - While a summer is still to come, a map with white coral on it has a line after the line of cover: `White coral may starve further next year: B1, H2, C4.` It names every white colony on the reef, in the order of the list, and no fragment in the tub.
+- The line about pale coral comes directly before the forecast, after any line about white coral. Its places are in the order of the list, and with none to name, there's no line.
 - In a history, a colony that ends a year healthy after any white week in it reads `recovered`. The list and the counts call it healthy.
 - Growth stops at the patch's edge before a year's losses, so a full colony can't outgrow them. A colony dies only when they bring its size to 0.
 - Seaweed spreads over bare rock and takes a dead colony's patch. It costs each colony that shares an edge with it 3 a year.

@@ -18,7 +18,16 @@ Leave out `--seed` for a new reef and new weather. With seed 1, a first turn cou
     next
     history D6
 
-`next` lets a year pass and prints the map. There, `G52+` is a gold colony of size 52 that grew, `t30-` is a pale tan one that shrank, and `W` is bleached white. The forecast says when a heatwave is coming, and a line under the map names the white coral that may starve further next year. `help` explains the rest, and `quit`, `q` or `exit` leaves. Games aren't saved.
+`next` lets a year pass and prints the map. There, `G52+` is a gold colony of size 52 that grew, `t30-` is a pale tan one that shrank, and `W` is bleached white. The forecast says when a heatwave is coming. `help` explains the rest, and `quit`, `q` or `exit` leaves. Games aren't saved.
+
+### Warnings
+
+While a summer is still to come, up to two lines under the map warn of starving:
+
+    White coral may starve further next year: D2.
+    Pale coral will turn white and starve next year: J4, A6.
+
+A summer's heat takes weeks to fade, and goes on driving out algae meanwhile. The second line names each pale colony that it will turn white before the next summer's warmth begins. No weather or shade can prevent that, and a fragment of such a colony starves too, wherever it's planted. Fragments are named once they're on the reef. Coral that neither line names won't starve before summer, though the summer itself may bleach it.
 
 ### Splitting
 
@@ -70,7 +79,7 @@ And these hold of the algae, the weather and the logbook:
 
 ## What's only tested
 
-The proofs start at a single order, and stop before any text. It's only tested that a typed line becomes the right orders, that each is given once and in turn, and that a slip stops the rest of its line. So are the exit codes and all that's printed: the map and its marks for shade, the boat's line, the bars of algae, the heat in a report and when it has a line for shade, the cover, the warning about white coral and the verdict. So are which reason a refusal gives, and that a printed history shows the right colony, and all of its records. A forecast is shown as the heat that builds up, and not as a peak, and it's only tested that this is within 1.6 degree-weeks of the real heat.
+The proofs start at a single order, and stop before any text. It's only tested that a typed line becomes the right orders, that each is given once and in turn, and that a slip stops the rest of its line. So are the exit codes and all that's printed: the map and its marks for shade, the boat's line, the bars of algae, the heat in a report and when it has a line for shade, the cover, the lines that warn of white and pale coral, and the verdict. So are which reason a refusal gives, and that a printed history shows the right colony, and all of its records. A forecast is shown as the heat that builds up, and not as a peak, and it's only tested that this is within 1.6 degree-weeks of the real heat.
 
 The proofs about a year use the game's own formulas, so beyond the rules above, those are only tested:
 

@@ -232,6 +232,18 @@ pub fn most_heat(water: Water) -> Heat {
   most
 }
 
+// Whether a coral will be white in any of this many weeks with no warmth. Its heat takes weeks to
+// fade, and drives out algae meanwhile, so its color today doesn't tell.
+pub fn Tissue.bleaches_within(self, cool_weeks: Weeks) -> Bool {
+  var tissue = self
+  for _ in 0..cool_weeks {
+    tissue = tissue.after_week(0)
+    if tissue.mix.condition() is :bleached { return true }
+  }
+
+  false
+}
+
 // How a coral's algae came through a year. `food` is the weekly average.
 pub data Outcome { tissue: Tissue, food: Percent, peak_heat: Heat, weeks_bleached: Weeks }
 

@@ -70,6 +70,10 @@ pub fn instructions() -> Text {
       and each heatwave peaks {surge} degrees higher. The goal is the same.
     - A coral that loses its algae turns pale, and then white. A white one starves
       until the algae that are left fill it again, which can take into next year.
+    - Heat left from one summer can turn a pale coral white before the next begins.
+      A line under the map names the pale coral that will starve this way. Shade and
+      depth can't prevent it, even in a fragment. Other pale coral is safe from
+      starving until summer.
     - Survivors come back hardier and slower. In cool years, gold creeps back in.
     - Seaweed spreads over bare rock, and each patch of it takes {seaweed_toll} a year from the
       colonies that share an edge with it. Blank patches are sand: nothing grows.

@@ -11,6 +11,15 @@ test "the instructions say how wrong a forecast can be" {
   expect text.contains("(0.3 degrees at summer's peak)")
 }
 
+test "the instructions explain the warning about pale coral" {
+  expect instructions().contains(
+    each(
+      "Heat left from one summer can turn a pale coral white before the next begins.",
+      "A line under the map names the pale coral that will starve this way.",
+    )
+  )
+}
+
 test "the instructions explain a split, its remainder and what it costs" {
   expect instructions().contains(
     each(

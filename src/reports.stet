@@ -4,7 +4,7 @@ import ./games { Game, goal_cover }
 import ./maps
 import ./places { Exposure, Place, Zone }
 import ./reefs { Reef }
-import ./weather { Summer, last_summer }
+import ./weather { Summer, cool_weeks, last_summer }
 
 pub fn heat_text(heat: Heat) -> Text { "{heat / 10}.{heat % 10}" }
 
@@ -45,11 +45,23 @@ fn census(reef: Reef) -> Text {
   "Coral covers {reef.cover()}% of the rock (goal {goal_cover}%). Colonies: {counts.join(", ")}."
 }
 
-// A whole line, or nothing if no colony is white.
-fn starvation_warning(reef: Reef) -> Text {
-  white = places_in(reef, :bleached).map(place => "{place}")
-  if white.is_empty() { return "" }
-  "White coral may starve further next year: {white.join(", ")}.\n"
+// Where the pale colonies are that will have a white week before next summer's warmth begins.
+fn places_turning_white(reef: Reef) -> List<Place> {
+  places_in(reef, :pale).filter(place => {
+    reef.at(place) is :coral(colony) and colony.tissue.bleaches_within(cool_weeks)
+  })
+}
+
+// A whole line, or nothing if there's no place to name.
+fn warning_line(warning: Str, named: [Place]) -> Text {
+  if named.is_empty() { return "" }
+  names = named.map(place => "{place}")
+  "{warning}: {names.join(", ")}.\n"
+}
+
+fn starvation_warnings(reef: Reef) -> Text {
+  warning_line("White coral may starve further next year", places_in(reef, :bleached))
+    + warning_line("Pale coral will turn white and starve next year", places_turning_white(reef))
 }
 
 pub fn boat(game: Game) -> Text {
@@ -81,7 +93,7 @@ fn verdict(cover: Int) -> Str {
 // The map, and what the player needs in order to choose the next dive.
 pub fn status(game: Game) -> Text {
   ahead = if game.forecast() is some(summer) {
-    "{starvation_warning(game.reef)}{forecast(summer)}\n{boat(game)}"
+    "{starvation_warnings(game.reef)}{forecast(summer)}\n{boat(game)}"
   } else {
     "After {last_summer} summers, the boat comes home.\n{verdict(game.reef.cover())}"
   }

@@ -29,6 +29,9 @@ pub const forecast_heat_error = 16
 // The warmth of each week of summer, as a percent of the peak. The year ends with these weeks.
 const summer_curve = [10, 25, 45, 65, 80, 92, 100, 100, 92, 80, 65, 45]
 
+// The weeks before summer, which have no warmth, whatever the weather or shade.
+pub const cool_weeks = weeks_in_year - summer_curve.size
+
 // One summer in each stretch of this many has a heatwave, so that no game is all luck. It's never
 // the last of its stretch, so two never come in a row, and the final cover counts the coral that
 // starves in the year after the last one.
@@ -121,9 +124,7 @@ pub fn Summer.water(self, exposure: Exposure) -> Water {
 
   peak = max(@peak + exposure.warmth(), 0)
   var water: Water = [0; weeks_in_year]
-  for week, percent in summer_curve {
-    water[weeks_in_year - summer_curve.size + week] = peak * percent / 100
-  }
+  for week, percent in summer_curve { water[cool_weeks + week] = peak * percent / 100 }
 
   water
 }
