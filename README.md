@@ -70,6 +70,7 @@ And these hold of the algae, the weather and the logbook:
 - Heat builds up: each week adds its warmth to at least half of the heat before, rounded down.
 - A week that's too hot for a kind always drives some of it out. It loses at least 1% for each tenth of a degree-week too many, counting up to 6 degree-weeks. A week that every kind bears never pales a healthy coral.
 - In a pale or white coral, every kind that bears the week's heat multiplies. A hotter week never leaves less of a kind that still bears it.
+- The pale colonies that are picked for the warning are just those on the reef that will have a white week in the 40 weeks before summer. Each of them starves that year, whatever the weather or shade. Printing them is only tested, and so is that healthy coral, which neither warning names, never starves before summer.
 - Summers 1 to 5, 6 to 10, 11 to 15 and 16 to 20 each have exactly one heatwave. It's never the first summer or the last, and two never come in a row. A forecast peak is within 0.3 degrees of the real one, and no order changes the weather.
 - The coming summer's forecast and each past summer are marked as a heatwave just when the real summer is one, however low or high the forecast is. Printing that mark in their headings is only tested.
 - Each tag that's been given out is on exactly one colony, living or lost, and finds a history.
@@ -85,7 +86,7 @@ The proofs about a year use the game's own formulas, so beyond the rules above, 
 
 - The zone of each row, each zone's warmth and light, and the shape of a summer's weeks.
 - How fast heat fades and algae die and multiply, and that no week takes more than 60% of a kind.
-- That a year runs its 52 weeks in its water, adds up their food and white weeks, and finds the heat that a history shows.
+- That a year ends with its 52nd week's algae, adds up the weeks' food, counts just how many were white, and finds the heat that a history shows.
 - How much a colony grows on its food and light, and so that shade slows its growth.
 
 The starting reef, the odds that seaweed spreads, the warming trend, how hot a heatwave is, that hot seas add 0.4 degrees to it and keep the rest of a seed's game, and that a seed repeats a game are only tested too.

@@ -232,27 +232,58 @@ pub fn most_heat(water: Water) -> Heat {
   most
 }
 
+// A coral after the first weeks of a year in this water.
+spec fn Tissue.after_weeks(self, water: Water, count: Int) -> Tissue {
+  if not 0 < count <= weeks_in_year { return self }
+  @after_weeks(water, count - 1).after_week(water[count - 1])
+}
+
+// Whether a coral has a white week among the first weeks of a year in this water.
+pub spec fn Tissue.has_white_week(self, water: Water, count: Int) -> Bool {
+  any week in 1..=count { @after_weeks(water, week).mix.condition() is :bleached }
+}
+
 // Whether a coral will be white in any of this many weeks with no warmth. Its heat takes weeks to
 // fade, and drives out algae meanwhile, so its color today doesn't tell.
 pub fn Tissue.bleaches_within(self, cool_weeks: Weeks) -> Bool {
+  claim result == @has_white_week([0; weeks_in_year], cool_weeks)
+
   var tissue = self
-  for _ in 0..cool_weeks {
+  for week in 0..cool_weeks {
+    invariant tissue == @after_weeks([0; weeks_in_year], week)
+    invariant not @has_white_week([0; weeks_in_year], week)
+
     tissue = tissue.after_week(0)
+    prove tissue == @after_weeks([0; weeks_in_year], week + 1)
     if tissue.mix.condition() is :bleached { return true }
   }
 
   false
 }
 
+// Warmth that comes later makes no difference to the weeks before it.
+pub proof fn cool_weeks_are_alike(tissue: Tissue, water: Water, count: Weeks) {
+  require every week in 0..count { water[week] == 0 }
+  claim every week in 0..=count {
+    tissue.after_weeks(water, week) == tissue.after_weeks([0; weeks_in_year], week)
+  }
+
+  if count > 0 { cool_weeks_are_alike(tissue, water, count - 1) }
+}
+
 // How a coral's algae came through a year. `food` is the weekly average.
 pub data Outcome { tissue: Tissue, food: Percent, peak_heat: Heat, weeks_bleached: Weeks }
 
 pub fn Tissue.after_year(self, water: Water) -> Outcome {
+  claim (result.weeks_bleached > 0) == @has_white_week(water, weeks_in_year)
+
   // A coral that's never white is at least 35% full, if only of rust, and that feeds it 16.
   claim if result.weeks_bleached == 0 { result.food >= 16 }
 
   var tissue = self, food = 0, peak_heat: Heat = 0, weeks_bleached = 0
   for week, warmth in water {
+    invariant tissue == @after_weeks(water, week)
+    invariant (weeks_bleached > 0) == @has_white_week(water, week)
     invariant if weeks_bleached == 0 { food >= 16 * week }
 
     tissue = tissue.after_week(warmth)

@@ -52,6 +52,22 @@ fn places_turning_white(reef: Reef) -> List<Place> {
   })
 }
 
+// Whatever the weather or shade, the warning names just the pale colonies that have a white week in
+// the forty before summer, and the year then counts each of them as starved.
+pub proof fn pale_warning_comes_true(reef: Reef, place: Place, summer: Summer, exposure: Exposure) {
+  spec water = summer.water(exposure)
+  spec is_named = places_turning_white(reef).has(place)
+  claim is_named
+    == (reef.at(place) is :coral(colony)
+      and colony.tissue.mix.condition() is :pale
+      and colony.tissue.has_white_week(water, 40))
+  claim if is_named {
+    reef.at(place) is :coral(colony) and colony.tissue.after_year(water).weeks_bleached > 0
+  }
+
+  if reef.at(place) is :coral(colony) { algae.cool_weeks_are_alike(colony.tissue, water, 40) }
+}
+
 // A whole line, or nothing if there's no place to name.
 fn warning_line(warning: Str, named: [Place]) -> Text {
   if named.is_empty() { return "" }
