@@ -5,7 +5,7 @@ import ./games { Game }
 import ./places { Place, Zone }
 import ./weather { Sea }
 
-type Team = idle | only_gold | only_tan | only_rust | any_kind | matching
+type Team = idle | only_gold | only_tan | only_rust | any_kind | own_zone | matching
 
 // Whether a team will cut a colony of this kind for a site in this zone.
 table wants(team: Team, zone: Zone, kind: Kind) -> Bool {
@@ -13,6 +13,7 @@ table wants(team: Team, zone: Zone, kind: Kind) -> Bool {
   :only_tan  | _      | :tan  => true
   :only_rust | _      | :rust => true
   :any_kind  | _      | _     => true
+  :own_zone  | _      | _     => true
   :matching  | :flat  | :rust => true
   :matching  | :crest | :tan  => true
   :matching  | :slope | :gold => true
@@ -24,6 +25,7 @@ fn largest_parent(game: Game, team: Team, site: Place, min_size: Int) -> Place? 
     game.reef.at(place) is :coral(colony)
       and colony.size >= min_size
       and wants(team, site.zone(), colony.tissue.mix.dominant())
+      and (team is not :own_zone or place.zone() == site.zone())
   })
 
   parents.max_by(place => game.reef.at(place).coral_size())
@@ -139,13 +141,18 @@ fn careful_wins(
 
 fn half(size: Int) -> Int { size / 2 }
 
-// README.md reports the counts in these four tests.
+// README.md reports the counts in these five tests.
 test "a careful team's wins on the seeds 0 to 39" {
   expect careful_wins(:only_gold, half) == 0
   expect careful_wins(:only_tan, half) == 12
   expect careful_wins(:only_rust, half) == 1
   expect careful_wins(:any_kind, half) == 1
   expect careful_wins(:matching, half) == 38
+}
+
+// Coral that thrives in a zone has the algae for it, so this is a fair way to win.
+test "cutting within the site's own zone wins nearly as often as matching" {
+  expect careful_wins(:own_zone, half) == 37
 }
 
 fn wins_in(setup: Setup, team: Team) -> Int { careful_wins(team, half, setup: setup) }
