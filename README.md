@@ -91,19 +91,26 @@ The proofs about a year use the game's own formulas, so beyond the rules above, 
 
 The starting reef, the odds that seaweed spreads, the warming trend, how hot a heatwave is, that hot seas add 0.4 degrees to it and keep the rest of a seed's game, and that a seed repeats a game are only tested too.
 
-Scripted teams play whole games to test the balance. On the seeds 0 to 39, a careful team that halves its parents wins this many games of 40:
+Scripted teams play whole games to test the balance. A careful team plants away from seaweed, and clears first only where seaweed touches two colonies. On the seeds 0 to 39, a careful team that halves its parents wins this many games of 40:
 
 | It cuts | Ordinary seas | Ordinary, with shade | Hot seas | Hot, with shade |
 |-|-:|-:|-:|-:|
 | rust for the flat, tan for the crest and gold for the slope | 38 | 38 | 6 | 21 |
 | only tan | 12 | 10 | 0 | 0 |
 | only rust | 1 | 1 | 0 | 0 |
-| the biggest colony, of any kind | 1 | 2 | 0 | 2 |
+| the biggest colony on the reef, of any kind | 1 | 2 | 0 | 2 |
 | only gold | 0 | 0 | 0 | 0 |
 
 With shade, the team begins the dives before each heatwave by rigging its cloths, each where it covers the most coral that isn't yet shaded.
 
-On the seeds 40 to 79, matching algae to depth also wins over twice as often as each of the others, in all four columns. In ordinary seas with no shade, it does so with tiny fragments and for a simpler team too. Better play can beat those figures.
+On the seeds 40 to 79, matching algae to depth also wins over twice as often as each of the table's other rows, in all four columns. In ordinary seas with no shade, it does so for two more teams:
+
+- On the seeds 80 to 119, a careful team that cuts tiny fragments, of size 3.
+- On the seeds 0 to 19, a simpler team that first clears any seaweed beside coral, and plants fragments of size 10 in the map's order.
+
+That lead is promised only for those teams and seas, and only over the table's other rows. Other teams may gain little or nothing by matching, and better play can beat those figures.
+
+Cutting within a zone wins nearly as often as matching, since coral that thrives in a zone has the algae for it. On the seeds 0 to 39, in ordinary seas with no shade, the careful team that halves its parents wins 37 games by cutting the biggest colony in the site's own zone, whatever its algae, against 38 for matching.
 
 ## What's checked at run time
 

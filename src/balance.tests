@@ -188,7 +188,8 @@ test "a careful team's wins with tiny fragments of rust" {
   expect careful_wins(:only_rust, _ => 3) == 0
 }
 
-// The rule has to hold beyond the counts above, so this tries other seeds and other ways to play.
+// NOTES.md's rule on balance covers just the teams and seas in these two tests. README.md gives
+// their seeds.
 test "matching algae to depth wins over twice as often as any one kind, or not looking" {
   rival = each(Team.only_gold, Team.only_tan, Team.only_rust, Team.any_kind)
   expect careful_wins(:matching, half, 40) > 2 * careful_wins(rival, half, 40)
