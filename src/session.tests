@@ -547,6 +547,13 @@ test "hot seas are the same until a heatwave, which is forecast and reported hot
   ]
 }
 
+test "a late ordinary summer is hotter than an early heatwave, and help says that it can be" {
+  texts = say("{"next;".repeat(20)} help", seed: 70)
+  expect texts[1].starts_with("\n=== Summer 2: a heatwave ===\nThe heat reached:\n  flat  10.7 ")
+  expect texts[19].starts_with("\n=== Summer 20 ===\nThe heat reached:\n  flat  11.4 ")
+  expect texts[20].contains("a late ordinary summer can be hotter than an early heatwave")
+}
+
 test "the row of a colony's death shows the heat that it met, shaded or not, and no algae" {
   open = say("{"next;".repeat(5)} history #2")[5]
   expect open.lines().last()
