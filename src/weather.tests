@@ -56,6 +56,20 @@ test "over many games, the weather takes every value that it may, and no other" 
   expect errors.keys().sorted() == [-3, -2, -1, 0, 1, 2, 3]
 }
 
+// Help warns of a late ordinary summer and an early heatwave, so no other pair may mislead.
+test "an ordinary summer is hotter than a heatwave only if it's late and the heatwave is early" (
+  seed: u64,
+  sea: Sea,
+) {
+  var rng = random.new(seed)
+  summers = draw_summers(edit rng, sea)
+  for heatwave in summers.filter(summer => summer.is_called_heatwave) {
+    for ordinary in summers.filter(summer => not summer.is_called_heatwave) {
+      if ordinary.peak > heatwave.peak { expect heatwave.number <= 5 and ordinary.number >= 16 }
+    }
+  }
+}
+
 // A player is shown heat and never a peak, so this is how wrong a forecast can look.
 test "the heat that's forecast is within 1.6 degree-weeks of the real heat" {
   var worst = 0
