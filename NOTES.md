@@ -11,7 +11,7 @@
 5. The algae that grow coral fastest cope worst with heat, and what heat drives out leaves room for hardier kinds.
 6. I get twenty summers, and one boat's dives in each. An order that's refused costs me nothing.
 7. Three scripted teams win over twice as often by matching algae to depth as by cutting any one kind, or the biggest colony on the whole reef. The careful team that halves its parents does so in ordinary and hot seas, with or without shade. The careful team with tiny fragments and the simpler team do so in ordinary seas with no shade. README.md gives the teams and their seeds. Nothing is promised of other teams, and cutting within a zone is a fair way to win.
-8. A summer is called a heatwave just when it is one, both in its forecast and in its report.
+8. A summer is called a heatwave just when it is one, both in its forecast and in its report. A heatwave is a summer well above what's usual for its year.
 9. Shade changes only the heat and light of the patches that it covers, for one year. Every other patch ends that year exactly as it would have without it.
 10. No more cloths are ever up than the boat has, and rigging or taking one in never changes any coral or gains a dive.
 11. Every fragment of a split starts with its parent's algae and recent heat, and has a tag of its own.

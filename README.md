@@ -29,6 +29,10 @@ While a summer is still to come, up to two lines under the map warn of starving:
 
 A summer's heat takes weeks to fade, and goes on driving out algae meanwhile. The second line names each pale colony that it will turn white before the next summer's warmth begins. No weather or shade can prevent that, and a fragment of such a colony starves too, wherever it's planted. Fragments are named once they're on the reef. Coral that neither line names won't starve before summer, though the summer itself may bleach it.
 
+### Heatwaves
+
+A heatwave is a summer well above what's usual for its year. Summers are getting warmer, so a late ordinary summer can be hotter than an early heatwave. On seed 70, summer 2 is a heatwave at 10.7 on the flat, and summer 20 isn't one at 11.4. So go by the forecast's heat in choosing when to shade.
+
 ### Splitting
 
 `split C4 3` divides the colony at C4 into 3 equal pieces, and `split C4` halves it. A split makes 2 to 6 pieces. One stays on the rock and keeps the colony's tag. The others go into the tub as fragments, behind any that are there, and each takes a dive, just as if you had cut it.

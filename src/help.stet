@@ -60,7 +60,8 @@ pub fn instructions() -> Text {
 
     - A fragment starts with its parent's algae, and the parent shrinks by its size.
     - Heat is in degree-weeks. It builds up through a summer and fades afterward.
-      Summers are getting warmer, and some bring a heatwave.
+    - Summers are getting warmer. A heatwave is a summer well above what's usual for
+      its year, so a late ordinary summer can be hotter than an early heatwave.
     - A forecast can be wrong, too high or too low, by up to {heat_error} degree-weeks
       ({peak_error} degrees at summer's peak). It always knows if a heatwave is coming.
     - The flat is bright and hot. The slope is cool, but corals grow slowly there.

@@ -11,6 +11,10 @@ test "the instructions say how wrong a forecast can be" {
   expect text.contains("(0.3 degrees at summer's peak)")
 }
 
+test "the instructions say what a heatwave is" {
+  expect instructions().contains("A heatwave is a summer well above what's usual for\n  its year")
+}
+
 test "the instructions explain the warning about pale coral" {
   expect instructions().contains(
     each(
