@@ -1,11 +1,11 @@
 # Notes
 
 ## Open questions
-- Who gets what's left over when a split is uneven? The ticket that added `split` rounds down every piece, even the one that stays. That would lose coral, against SPEC.md and rule 2 below, so the piece that stays keeps the remainder: `split C4` on size 45 gives a fragment of 22 and leaves 23, not 22. If the remainder should be lost, SPEC.md and rule 2 have to change first.
+None.
 
 ## Rules that must always hold
 1. A fragment starts with its parent's mix of algae.
-2. Cutting reduces the parent by exactly the fragment's size, so no dive makes or loses coral.
+2. Cutting reduces the parent by exactly the fragment's size, and the piece that stays keeps the remainder of an uneven split, so no dive ever makes or loses coral.
 3. No patch of rock ever holds two colonies, and nothing that I plant or clear replaces one.
 4. A colony's bleaching depends on its own mix and recent heat, and on nothing else.
 5. The algae that grow coral fastest cope worst with heat, and what heat drives out leaves room for hardier kinds.
