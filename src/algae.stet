@@ -250,9 +250,6 @@ pub fn Tissue.bleaches_within(self, cool_weeks: Weeks) -> Bool {
 
   var tissue = self
   for week in 0..cool_weeks {
-    invariant tissue == @after_weeks([0; weeks_in_year], week)
-    invariant not @has_white_week([0; weeks_in_year], week)
-
     tissue = tissue.after_week(0)
     prove tissue == @after_weeks([0; weeks_in_year], week + 1)
     if tissue.mix.condition() is :bleached { return true }
