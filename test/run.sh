@@ -25,6 +25,12 @@ expect_text '  under shade: flat 3.3, crest 0.0, slope 0.0'
 expect_text 'Split D5 into 2 pieces, leaving 2. 0 dives left.'
 expect_text 'The boat has no dives left.'
 
+# Each map looks ahead at the pale coral, and no number of looks changes what happens to it.
+{ printf 'next; next;'; yes 'map;' | head -n 100000 | tr -d '\n'; echo next; } |
+  "$PROGRAM" --seed 175 | tail -n 50 > out
+expect_text 'Pale coral will turn white and starve next year: J4.'
+expect_text 'G80-'
+
 # Neither a ten-megabyte line nor a flood of mistakes stops the game or costs a dive.
 {
   head -c 10000000 /dev/zero | tr '\0' x
