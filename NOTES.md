@@ -4,20 +4,16 @@
 None.
 
 ## Rules that must always hold
-1. A fragment starts with its parent's mix of algae.
+1. Every fragment, whether it's cut or split off, starts with its parent's mix of algae and recent heat, and has a tag of its own.
 2. Cutting reduces the parent by exactly the fragment's size, and the piece that stays keeps the remainder of an uneven split, so no dive ever makes or loses coral.
 3. No patch of rock ever holds two colonies, and nothing that I plant or clear replaces one.
 4. A colony's bleaching depends on its own mix and recent heat, and on nothing else.
 5. The algae that grow coral fastest cope worst with heat, and what heat drives out leaves room for hardier kinds.
-6. I get twenty summers, and one boat's dives in each. An order that's refused costs me nothing.
-7. Three scripted teams win over twice as often by matching algae to depth as by cutting any one kind, or the biggest colony on the whole reef. The careful team that halves its parents does so in ordinary and hot seas, with or without shade. The careful team with tiny fragments and the simpler team do so in ordinary seas with no shade. README.md gives the teams and their seeds. Nothing is promised of other teams, and cutting within a zone is a fair way to win.
-8. A summer is called a heatwave just when it is one, both in its forecast and in its report. A heatwave is a summer well above what's usual for its year.
-9. Shade changes only the heat and light of the patches that it covers, for one year. Every other patch ends that year exactly as it would have without it.
-10. No more cloths are ever up than the boat has, and rigging or taking one in never changes any coral or gains a dive.
-11. Every fragment of a split starts with its parent's algae and recent heat, and has a tag of its own.
-12. A split takes exactly one dive for each fragment, and one that's refused changes nothing.
-13. No colony on the reef starves before next summer's warmth begins unless one of the map's two warnings names it.
-14. Every colony that the line about pale coral names does starve next year, whatever the weather or shade.
+6. I get twenty summers, and one boat's dives in each. A split takes exactly one dive for each fragment. An order that's refused changes nothing, and so costs me nothing.
+7. Three scripted teams win over twice as often by matching algae to depth as by cutting any one kind, or the biggest colony on the whole reef. The careful team that halves its parents does so in ordinary and hot seas, with or without shade. The careful team with tiny fragments and the simple team do so in ordinary seas with no shade. README.md gives the teams and their seeds. Nothing is promised of other teams, and cutting within a zone is a fair way to win.
+8. A summer is called a heatwave just when it is one, both in its forecast and in its report, however low or high the forecast is. A heatwave is a summer well above what's usual for its year.
+9. Shade changes only the heat and light of the patches that it covers, for one year. Every other patch ends that year exactly as it would have without it. No more cloths are ever up than the boat has, and rigging or taking one in never changes any coral or gains a dive.
+10. No colony on the reef starves before next summer's warmth begins unless one of the map's two warnings names it. Every colony that the warning about pale coral names does starve next year, whatever the weather or shade.
 
 ## Other rules
 - A season is one yearly turn: the team dives, the cool months pass, and then a summer does. The map shows the reef at that summer's end, when bleaching is at its worst.
