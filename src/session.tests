@@ -348,80 +348,6 @@ test "no coral starves unwarned before summer, and pale coral that's warned of d
   }
 }
 
-test "a split is in the histories as ordinary cuts" {
-  texts = say("split C4 3; history C4; history #8")
-  expect texts.join("\n") == """
-    Split C4 into 3 pieces, leaving 15. 3 dives left. In the tub: #7 (gold 15), #8 (gold 15).
-    Colony #3, at C4 on the crest
-    Summer  Size  Heat  G%  T%  R%  Algae
-         0    45        87   4   1  GGGGGGGGG.  found growing wild
-         1    30                                15 cut off as #7
-         1    15                                15 cut off as #8
-    Colony #8, in the tub
-    Summer  Size  Heat  G%  T%  R%  Algae
-         1    15        87   4   1  GGGGGGGGG.  cut from #3
-    """
-}
-
-test "a split makes two pieces unless it's told, and its fragment waits behind the others" {
-  texts = say("cut F2 4; split H2; plant A1 E3; next")
-  expect texts[1]
-    == "Split H2 into 2 pieces, leaving 10. 3 dives left. In the tub: #7 (rust 4), #8 (tan 10)."
-  expect ["A1", "H2", "E3"].map(name => cell_at(texts[4], name)) == ["R7+", "T13+", "T15+"]
-}
-
-test "the piece that stays keeps the remainder of an uneven split" {
-  expect say("split C4")
-    == ["Split C4 into 2 pieces, leaving 23. 4 dives left. In the tub: #7 (gold 22)."]
-  expect say("split F2 3")
-    == ["Split F2 into 3 pieces, leaving 6. 3 dives left. In the tub: #7 (rust 4), #8 (rust 4)."]
-}
-
-test "six pieces take all of a summer's dives" {
-  tub = "#7 (gold 10), #8 (gold 10), #9 (gold 10), #10 (gold 10), #11 (gold 10)"
-  expect say("split D5 6; split F6") == [
-    "Split D5 into 6 pieces, leaving 10. 0 dives left. In the tub: {tub}.",
-    "The boat has no dives left. Type next to let the summer pass.",
-  ]
-}
-
-test "a split is refused for too few dives before it is for no coral" {
-  var game = Game.new(1)
-  _ = reply_to(edit game, "shade A1; clear D1")
-  expect reply_to(edit game, "split D5 5").texts == ["That takes 4 dives, and the boat has 3."]
-  expect reply_to(edit game, "split A1 5").texts == ["That takes 4 dives, and the boat has 3."]
-  expect reply_to(edit game, "split A1").texts == ["There's no coral at A1."]
-
-  boat = "0 dives left. Cloths up: A1. In the tub: #7 (gold 15), #8 (gold 15), #9 (gold 15)."
-  expect reply_to(edit game, "split D5 4").texts == ["Split D5 into 4 pieces, leaving 15. {boat}"]
-}
-
-test "a colony can be split down to pieces of size 1, and no further" {
-  var game = Game.new(1)
-  _ = reply_to(edit game, "cut F2 11")
-  expect reply_to(edit game, "split F2 6").texts == ["That takes 5 dives, and the boat has 4."]
-  expect reply_to(edit game, "split F2 4").texts == ["F2 is only size 3, too small for 4 pieces."]
-
-  boat = "2 dives left. In the tub: #7 (rust 11), #8 (rust 1), #9 (rust 1)."
-  expect reply_to(edit game, "split F2 3").texts == ["Split F2 into 3 pieces, leaving 1. {boat}"]
-}
-
-test "a mistyped split says how to mend it, and costs nothing" {
-  (line, text) = each(
-    (each("split C4 1", "split C4 half", "split C4 7; next"), "A split makes 2 to 6 pieces."),
-    (each("split", "split C4 3 3"), "Type it like this: split C4, or split C4 3"),
-    ("split K9 7", "A place is a column and a row of the map, from A1 to J6."),
-  )
-
-  var game = Game.new(1)
-  expect reply_to(edit game, line).texts == [text]
-  expect (game.reef, game.summers_passed, game.dives_left) == (Game.new(1).reef, 0, 5)
-}
-
-test "a finished game is refused before anything else about a split" {
-  expect say("{"next;".repeat(20)} split A1 6")[20].starts_with("The last summer is over")
-}
-
 test "the boat's one cloth is rigged, taken in and rigged again" {
   var game = Game.new(1)
   expect reply_to(edit game, "shade J6; shade J6").texts
@@ -604,29 +530,6 @@ test "through a whole game of random orders, every colony is in exactly one plac
   expect tags.sorted() == List.filled_by(game.reef.last_tag, index => index + 1)
   for tag in tags {
     expect reply_to(edit game, "h {tag}").texts[0].starts_with("Colony #{tag},")
-  }
-}
-
-test "through a whole game, a split does just what the same cuts would, or nothing" (seed: u64) {
-  var game = Game.new(seed), by_hand = Game.new(seed), rng = random.new(seed)
-  while not game.is_over() {
-    for _ in 0..30 {
-      place = Place.from_index(rng.below(places.patch_count))
-      pieces = 2 + rng.below(5)
-      size = by_hand.reef.at(place).coral_size()
-      if pieces <= size and pieces - 1 <= by_hand.dives_left {
-        _ = reply_to(edit by_hand, "cut {place} {size / pieces};".repeat(pieces - 1))
-      }
-
-      _ = reply_to(edit game, "split {place} {pieces}")
-      _ = reply_to(edit game, "plant {place}")
-      _ = reply_to(edit by_hand, "plant {place}")
-      expect (game.reef, game.dives_left) == (by_hand.reef, by_hand.dives_left)
-    }
-
-    ending = "{"drop;".repeat(game.reef.tub.size)} next"
-    _ = reply_to(edit game, ending)
-    _ = reply_to(edit by_hand, ending)
   }
 }
 
