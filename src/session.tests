@@ -162,40 +162,6 @@ fn cell_at(report: Str, name: Str) -> Text {
   row[3 + 7 * place.column..10 + 7 * place.column].trim_end()
 }
 
-fn line_after_cover(report: Str) -> Text {
-  lines = report.lines()
-  cover = lines.find_where(line => line.starts_with("Coral covers")) else panic("there's no cover")
-  lines[cover + 1]
-}
-
-test "a heatwave's report warns of the coral that it left white, and so does the map" {
-  texts = say("{to_first_heatwave}; map")
-  (report, map) = (texts[7], texts[8])
-  expect report.trim_start().lines()[..5] == [
-    "=== Summer 4: a heatwave ===",
-    "The heat reached:",
-    "  flat  12.0  too hot for gold, tan",
-    "  crest  7.4  too hot for gold",
-    "  slope  1.9",
-  ]
-  expect ["A1", "B1", "H2", "C4", "D5"].map(name => cell_at(report, name))
-    == ["R21+", "W22-", "W12--", "W20--", "G91="]
-  expect line_after_cover(each(report, map))
-    == "White coral may starve further next year: B1, H2, C4."
-}
-
-test "a white fragment is warned of once it's planted" {
-  texts = say("{to_first_heatwave}; cut B1 5; map; plant C1; map")
-  expect line_after_cover(texts[9]) == "White coral may starve further next year: B1, H2, C4."
-  expect line_after_cover(texts[11]) == "White coral may starve further next year: B1, C1, H2, C4."
-}
-
-test "a year later the white coral has died or has its color, and there's no warning" {
-  report = say("{to_first_heatwave}; next").last() else panic("there's no answer")
-  expect report.starts_with("\n=== Summer 5 ===\n")
-  expect report.lines().has("Died: #2 at H2, #3 at C4.") and not report.contains("White coral")
-}
-
 test "a history says that a colony recovered, while the list and the counts call it healthy" {
   texts = say("{to_first_heatwave}; next; list; history #7")
   years = texts[10].lines().last_items(4).map(row => "{row[..12]}{row[42..]}")
@@ -207,145 +173,6 @@ test "a history says that a colony recovered, while the list and the counts call
   ]
   expect texts[9].lines().any(row => row.starts_with("B1   #7") and row.ends_with("  healthy"))
   expect texts[8].contains("Colonies: {texts[9].count("healthy")} healthy,")
-}
-
-test "after the last summer, white coral is counted but has no next year to be warned of" {
-  texts = say("{"next;".repeat(19)} clear E2; cut F6 40; plant E2; next; map")
-  report = texts[each(22, 23)]
-  expect cell_at(report, "E2") == "W28--" and report.contains(" 1 bleached.\n")
-  expect not report.contains("next year")
-}
-
-test "the warning names just the colonies that the list calls bleached" (seed: u64) {
-  var game = Game.new(seed)
-  while not game.is_over() {
-    rows = histories.list(game.reef)
-    white = rows.lines().filter(row => row.ends_with("bleached")).map(row => "{row[..2]}")
-    map = reports.status(game)
-    if white.is_empty() {
-      expect not map.contains("White coral")
-    } else {
-      expect line_after_cover(map)
-        == "White coral may starve further next year: {white.join(", ")}."
-    }
-
-    game.obey(:next)
-  }
-}
-
-// The lines between a report's line of cover and its forecast.
-fn warnings(report: Str) -> List<Text> {
-  lines = report.lines()
-  cover = lines.find_where(line => line.starts_with("Coral covers")) else panic("there's no cover")
-  forecast =
-    lines.find_where(line => line.starts_with("Heat forecast")) else panic("there's no forecast")
-  lines[cover + 1..forecast].map(line => "{line}")
-}
-
-// The summer, size, heat and notes in a history's last row.
-fn last_year(history: Str) -> Text {
-  row = history.lines().last() else panic("there's no history")
-  "{row[..18]}{row[42..]}".words().list().join(" ")
-}
-
-test "pale coral that last summer's heat will turn white is warned of, after the white coral" {
-  texts = say("next; next; map; next", seed: 175)
-  report = texts[each(1, 2)]
-  expect warnings(report) == [
-    "White coral may starve further next year: D2.",
-    "Pale coral will turn white and starve next year: J4.",
-  ]
-  expect cell_at(report, "D3")[0] is 'g' | 't' | 'r'
-  expect cell_at(texts[3], "J4") == "G80-" and warnings(texts[3]).is_empty()
-}
-
-test "a pale fragment is warned of once it's planted, and starves even under shade on the slope" {
-  texts = say("next; next; cut J4 40; map; plant A6; shade A6; map; next; history A6", seed: 175)
-  expect last_year(texts[8]) == "3 36 0.0 recovered, starved 2 wk, shaded"
-  expect warnings(texts[3]).last() == "Pale coral will turn white and starve next year: J4."
-  expect warnings(texts[6]).last() == "Pale coral will turn white and starve next year: J4, A6."
-}
-
-test "pale coral is warned of when none is white" {
-  texts = say("next;".repeat(15), :hot)
-  expect cell_at(texts[13], "F2")[0] is 'g' | 't' | 'r'
-  expect ["D5", "F6"].map(name => cell_at(texts[14], name)) == ["G71--", "G74--"]
-  expect warnings(texts[13]) == ["Pale coral will turn white and starve next year: D5, F6."]
-}
-
-test "coral that's nearly white isn't warned of if it will recover" {
-  texts = say("{"next;".repeat(5)} history B4", seed: 5)
-  expect cell_at(texts[3], "B4") == "t91++"
-  expect warnings(texts[3]) == ["White coral may starve further next year: I1, D3."]
-  expect last_year(texts[5]) == "5 97 3.3 healthy, seaweed -3"
-}
-
-test "of two pale colonies that look alike, only the one that will starve is warned of" {
-  texts = say("{"next;".repeat(20)} history B6; history J6", :hot, seed: 275)
-  expect ["B6", "J6"].map(name => cell_at(texts[18], name)) == ["g94=", "g94="]
-  expect last_year(texts[20]) == "20 74 0.1 recovered, starved 2 wk, seaweed -6"
-  expect last_year(texts[21]) == "20 94 0.1 healthy, seaweed -6"
-  expect warnings(texts[18]).last() == "Pale coral will turn white and starve next year: B6."
-}
-
-test "after the last summer, pale coral has no next year to be warned of" {
-  texts = say("{"next;".repeat(19)} clear A3; cut C5 40; plant A3; next; map", seed: 3)
-  report = texts[each(22, 23)]
-  expect cell_at(report, "A3") == "g51++" and not report.contains("Pale coral")
-}
-
-// The places in the warning that begins with these words.
-fn warned_of(report: Str, opening: Str) -> List<Place> {
-  lines = warnings(report)
-  line = lines.first_where(warning => warning.starts_with(opening)) else return []
-  names = line.cut_text(": ").1 else panic("the warning names no place")
-  names.trim_suffix(".").split(',').map(name => at(name.trim()))
-}
-
-// Rigs some cloths, and plants fragments wherever chance puts them. Some may be left in the tub.
-fn dive_at_random(edit game: Game, edit rng: random.Rng) {
-  for _ in 0..rng.below(3) {
-    _ = reply_to(edit game, "shade {Place.from_index(rng.below(60))}")
-  }
-
-  for _ in 0..60 {
-    place = Place.from_index(rng.below(60))
-    lines: List<Text> = if game.reef.tub.is_empty() {
-      ["split {place}"]
-    } else {
-      ["clear {place}", "plant {place}"]
-    }
-
-    for line in lines { _ = reply_to(edit game, line) }
-  }
-}
-
-// The colonies that would starve in the coming year even if its summer brought no warmth at all.
-fn starving_without_a_summer(game: Game) -> List<Place> {
-  places.all().filter(place => {
-    game.reef.at(place) is :coral(colony) and colony.tissue.after_year([0; 52]).weeks_bleached > 0
-  })
-}
-
-test "no coral starves unwarned before summer, and pale coral that's warned of does starve" (
-  seed: u64,
-  sea: Sea,
-) {
-  var game = Game.new(seed, sea), rng = random.new(seed)
-  while not game.is_over() {
-    dive_at_random(edit game, edit rng)
-    map = reports.status(game)
-    (white, pale) = (warned_of(map, "White coral"), warned_of(map, "Pale coral"))
-    expect pale == starving_without_a_summer(game).filter(place => not white.has(place))
-
-    before = copy game.reef
-    _ = reply_to(edit game, "{"drop;".repeat(game.reef.tub.size)} next")
-    for place in pale {
-      :coral(colony) = before.at(place) else panic("the warning names no coral")
-      year = last_year(reply_to(edit game, "history #{colony.tag}").texts[0])
-      expect year.starts_with("{game.summers_passed} ") and year.contains("starved")
-    }
-  }
 }
 
 test "the boat's one cloth is rigged, taken in and rigged again" {

@@ -48,3 +48,12 @@ pub fn Player.pass_summers(edit self, count: Size) { @carry_out("next;".repeat(c
 pub fn Player.empty_tub_and_pass_summer(edit self) {
   @carry_out("{"drop;".repeat(@game.reef.tub.size)} next")
 }
+
+// Plays seed 1 as far as the dives before this summer, with a gold fragment planted at B1 and a
+// rust one at A1. Summer 4 is the game's first heatwave.
+pub fn planted_flat(before_summer: Int) -> Player {
+  var player = Player()
+  player.carry_out("cut C4 20; plant B1; cut F2 7; plant A1")
+  player.pass_summers(before_summer - 1)
+  player
+}
