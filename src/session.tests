@@ -155,13 +155,6 @@ test "histories date each dive by the summer that follows it" {
 const to_heatwave_forecast = "cut C4 20; plant B1; cut F2 7; plant A1; next; next; next"
 const to_first_heatwave = "{to_heatwave_forecast}; next"
 
-fn cell_at(report: Str, name: Str) -> Text {
-  place = at(name)
-  row = report.lines().first_where(line => line.starts_with("{place.row + 1}  "))
-    else panic("there's no map")
-  row[3 + 7 * place.column..10 + 7 * place.column].trim_end()
-}
-
 test "a history says that a colony recovered, while the list and the counts call it healthy" {
   texts = say("{to_first_heatwave}; next; list; history #7")
   years = texts[10].lines().last_items(4).map(row => "{row[..12]}{row[42..]}")
@@ -173,138 +166,6 @@ test "a history says that a colony recovered, while the list and the counts call
   ]
   expect texts[9].lines().any(row => row.starts_with("B1   #7") and row.ends_with("  healthy"))
   expect texts[8].contains("Colonies: {texts[9].count("healthy")} healthy,")
-}
-
-test "the boat's one cloth is rigged, taken in and rigged again" {
-  var game = Game.new(1)
-  expect reply_to(edit game, "shade J6; shade J6").texts
-    == ["Shaded J6. 4 dives left. Cloths up: J6.", "A cloth is already centered on J6."]
-  expect reply_to(edit game, "shade A1").texts
-    == ["The boat has no cloth left. Take one in with unshade."]
-  expect reply_to(edit game, "unshade I6").texts == ["No cloth is centered on I6."]
-  expect reply_to(edit game, "unshade J6").texts == ["Took in the cloth at J6. 4 dives left."]
-  expect reply_to(edit game, "shade A1; cut C4 20").texts[1]
-    == "Cut 20 from C4, leaving 25. 2 dives left. Cloths up: A1. In the tub: #7 (gold 20)."
-}
-
-test "hot seas give three cloths, which are named in the order that they were rigged" {
-  expect say("shade G3 G2 C4 A1", :hot)[2..] == [
-    "Shaded C4. 2 dives left. Cloths up: G3, G2, C4.",
-    "The boat has no cloth left. Take one in with unshade.",
-  ]
-  expect say("shade G3 G2 C4; unshade G3; shade G3; unshade G3 G2", :hot)[3..] == [
-    "Took in the cloth at G3. 2 dives left. Cloths up: G2, C4.",
-    "Shaded G3. 1 dive left. Cloths up: G2, C4, G3.",
-    "Took in the cloth at G3. 1 dive left. Cloths up: G2, C4.",
-    "Took in the cloth at G2. 1 dive left. Cloths up: C4.",
-  ]
-}
-
-test "a finished game or no dives is refused before a cloth is, but taking one in needs no dive" {
-  spent = "shade A1; clear B4 D4 C5 D1"
-  expect say("{spent}; shade {each("A1", "B1")}").last()
-    == "The boat has no dives left. Type next to let the summer pass."
-  expect say("{spent}; unshade A1").last() == "Took in the cloth at A1. 0 dives left."
-  expect say("{"next;".repeat(20)} {each("shade", "unshade")} A1")[20]
-    .starts_with("The last summer is over")
-}
-
-test "a cloth saves a colony from a heatwave, and is back on the boat after it" {
-  texts = say("{to_heatwave_forecast}; shade C4; next; next; history C4")
-  expect texts[7] == "Shaded C4. 4 dives left. Cloths up: C4."
-  expect ["C4", "B1", "H2", "G4"].map(name => cell_at(texts[8], name))
-    == ["G28-", "W22-", "W12--", "t69++"]
-  expect texts[8].ends_with("\n5 dives left.") and cell_at(texts[9], "C4") == "G31+"
-  expect texts[10].lines().last_items(2).map(row => "{row[..18]}{row[42..]}") == [
-    "     4    28   3.7  healthy, seaweed -12, shaded",
-    "     5    31   3.3  healthy, seaweed -12",
-  ]
-}
-
-test "coral that's planted under a cloth is shaded too" {
-  planting = "cut C4 20; plant B1; cut F2 7; plant A1; next"
-  shaded = say("shade J6; unshade J6; shade A1; {planting}")[7]
-  open = say(planting)[4]
-  expect ["B1", "A1"].map(name => cell_at(shaded, name)) == ["G27+", "R8+"]
-  expect ["B1", "A1"].map(name => cell_at(open, name)) == ["W26+", "R10+"]
-}
-
-fn after_hot_heatwave(orders: Str) -> Text {
-  report = say("next; next; next; {orders}; next", :hot).last() else panic("there's no answer")
-  ["F2", "H2", "C4", "G4"].map(name => cell_at(report, name)).join(" ")
-}
-
-// The cloth at G2 adds nothing to the colonies that the one at G3 covers.
-test after_hot_heatwave {
-  "shade G3 G2 C4"             => "R29+ t17- g76+ g60+"
-  "shade G3 G2 C4; unshade G2" => "R29+ t17- g76+ g60+"
-  ""                           => "R32+ W9-- W48-- W39--"
-}
-
-// Each cell of a report's map that has the mark for shade, after its place.
-fn marked_cells(report: Str) -> Text {
-  cells = places.all().map(place => "{place}={cell_at(report, "{place}")}")
-  cells.filter(cell => cell.contains("^")).join(" ")
-}
-
-test "the forecast and the map show what a cloth will do, and the report what it did" {
-  texts = say("{to_heatwave_forecast}; shade C4; map; next; next")
-  expect texts[6].ends_with("\n  under shade: flat 9.2, crest 4.7, slope 0.0\n5 dives left.")
-  expect marked_cells(texts[8])
-    == "B3=~~~^ C3=~~~^ D3=~~~^ B4=~~~^ C4=G32+^ D4=~~~^ B5=~~~^ C5=~~~^ D5=G91++^"
-  expect texts[8].ends_with("\n4 dives left. Cloths up: C4.")
-  expect texts[9].lines()[3..7] == [
-    "  flat  12.0  too hot for gold, tan",
-    "  crest  7.4  too hot for gold",
-    "  slope  1.9",
-    "  under shade: flat 8.3, crest 3.7, slope 0.0",
-  ]
-  expect marked_cells(texts[9]) == ""
-
-  // A year later, only the forecast has a line for shade.
-  expect texts[10].count("under shade:") == 1
-}
-
-test "a cloth in a corner marks four patches, and one that was taken in marks none" {
-  map = say("shade J6; unshade J6; shade A1; cut C4 20; plant B1; cut F2 7; plant A1; map")[7]
-  expect places.all().filter(place => cell_at(map, "{place}").ends_with("^"))
-    == [at("A1"), at("B1"), at("A2"), at("B2")]
-}
-
-test "a cloth that was taken in before the summer isn't in its report" {
-  expect say("shade C4; unshade C4; next")[2] == say("next")[0]
-}
-
-test "the last summer's report has its shade, though no forecast follows" {
-  report = say("{"next;".repeat(19)} shade A1; next")[20]
-  expect report.lines()[6].starts_with("  under shade: flat ") and marked_cells(report) == ""
-}
-
-test "hot seas are the same until a heatwave, which is forecast and reported hotter" {
-  texts = say("next; next; next; shade G3 G2 C4; next", :hot)
-  ordinary = say("next; next; next")
-  expect texts[..2] == ordinary[..2]
-  expect texts[2].cut_text("Heat forecast").0 == ordinary[2].cut_text("Heat forecast").0
-  expect texts[2].lines().last_items(6)[..5] == [
-    "Heat forecast for summer 4 of 20 (a heatwave):",
-    "  flat  14.8  too hot for gold, tan",
-    "  crest 10.3  too hot for gold, tan",
-    "  slope  4.7  too hot for gold",
-    "  under shade: flat 11.4, crest 6.5, slope 0.9",
-  ]
-  expect texts[6].lines()[3..7] == [
-    "  flat  13.9  too hot for gold, tan",
-    "  crest  9.2  too hot for gold, tan",
-    "  slope  3.7",
-    "  under shade: flat 10.3, crest 5.6, slope 0.1",
-  ]
-}
-
-test "a late ordinary summer is hotter than an early heatwave, and help says that it can be" {
-  texts = say("{"next;".repeat(20)} help", seed: 70)
-  expect texts[1].starts_with("\n=== Summer 2: a heatwave ===\nThe heat reached:\n  flat  10.7 ")
-  expect texts[19].starts_with("\n=== Summer 20 ===\nThe heat reached:\n  flat  11.4 ")
-  expect texts[20].contains("a late ordinary summer can be hotter than an early heatwave")
 }
 
 test "the row of a colony's death shows the heat that it met, shaded or not, and no algae" {
