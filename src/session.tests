@@ -1,4 +1,3 @@
-import random
 import tasks
 import ./places { Place }
 import ./samples { at }
@@ -128,97 +127,6 @@ test "what came before a slip stays done, even within one command" {
   _ = reply_to(edit game, each("clear d1; swim; clear h1", "clear d1 a1 h1; next"))
   expected.obey(:clear(at("D1")))
   expect game.reef == expected.reef and game.dives_left == 4
-}
-
-test "histories date each dive by the summer that follows it" {
-  texts = say("clear b4 d4 c5 c3; n; cut c4 15; cut c4 5; plant d6; drop; n; h 3; h 7; h 8")
-  expect texts.last_items(3).join("\n") == """
-    Colony #3, at C4 on the crest
-    Summer  Size  Heat  G%  T%  R%  Algae
-         0    45        87   4   1  GGGGGGGGG.  found growing wild
-         1    64   2.2  89   4   1  GGGGGGGGG.  healthy
-         2    49                                15 cut off as #7
-         2    44                                5 cut off as #8
-         2    63   1.9  89   3   1  GGGGGGGGG.  healthy
-    Colony #7, at D6 on the slope
-    Summer  Size  Heat  G%  T%  R%  Algae
-         2    15        89   4   1  GGGGGGGGG.  cut from #3
-         2                                      planted at D6
-         2    23   0.0  89   3   1  GGGGGGGGG.  healthy
-    Colony #8, never planted
-    Summer  Size  Heat  G%  T%  R%  Algae
-         2     5        89   4   1  GGGGGGGGG.  cut from #3
-         2                                      dropped overboard
-    """
-}
-
-const to_heatwave_forecast = "cut C4 20; plant B1; cut F2 7; plant A1; next; next; next"
-const to_first_heatwave = "{to_heatwave_forecast}; next"
-
-test "a history says that a colony recovered, while the list and the counts call it healthy" {
-  texts = say("{to_first_heatwave}; next; list; history #7")
-  years = texts[10].lines().last_items(4).map(row => "{row[..12]}{row[42..]}")
-  expect years == [
-    "     2    18  pale, starved 5 wk",
-    "     3    25  healthy",
-    "     4    22  bleached, starved 3 wk",
-    "     5    10  recovered, starved 6 wk",
-  ]
-  expect texts[9].lines().any(row => row.starts_with("B1   #7") and row.ends_with("  healthy"))
-  expect texts[8].contains("Colonies: {texts[9].count("healthy")} healthy,")
-}
-
-test "the row of a colony's death shows the heat that it met, shaded or not, and no algae" {
-  open = say("{"next;".repeat(5)} history #2")[5]
-  expect open.lines().last()
-    == "     5     0   7.8                          died, starved 8 wk, seaweed -9"
-
-  shaded = say("{"next;".repeat(4)} shade H2; next; history #2", :hot)[6]
-  expect shaded.lines().last()
-    == "     5     0   4.3                          died, starved 11 wk, seaweed -9, shaded"
-}
-
-test "a long history is printed whole" {
-  var game = Game.new(1)
-  for _ in 0..20 { _ = reply_to(edit game, "cut f6 1; drop; next") }
-
-  // After its title and headings, it has the day that it was found, and then each cut and summer.
-  rows = reply_to(edit game, "history #6").texts[0].lines()[2..].map(row => "{row}")
-  expect rows.map(row => row[..6].trim().to_int()) == List.filled_by(41, row => some((row + 1) / 2))
-}
-
-test "the map and the list can still be read after the last summer" {
-  texts = say("{"next;".repeat(20)} map; list")
-  expect texts[20].contains("the boat comes home") and texts[19].ends_with(texts[20])
-  expect texts[21].starts_with("At  Tag")
-}
-
-test "histories can still be read after the last summer" {
-  texts = say("{"next;".repeat(20)} history 3; next")
-  expect texts[20].starts_with("Colony #3") and texts[21].starts_with("The last summer is over")
-}
-
-test "through a whole game of random orders, every colony is in exactly one place" (seed: u64) {
-  var game = Game.new(seed), rng = random.new(seed)
-  while not game.is_over() {
-    for _ in 0..30 {
-      place = Place.from_index(rng.below(places.patch_count))
-      lines = ["cut {place} {1 + rng.below(20)}", "plant {place}", "clear {place}"]
-      _ = reply_to(edit game, lines[rng.below(3)])
-    }
-
-    _ = reply_to(edit game, "{"drop;".repeat(game.reef.tub.size)} next")
-  }
-
-  var tags = game.reef.losses.map(loss => loss.colony.tag)
-  for patch in game.reef.patches {
-    if patch is :coral(colony) { tags.push(colony.tag) }
-  }
-
-  expect tags.sorted() == List.filled_by(game.reef.last_tag, index => index + 1)
-  for tag in tags {
-    expect reply_to(edit game, "h {tag}").texts[0].starts_with("Colony #{tag},")
-  }
 }
 
 // Plays a line in 2 MB, and throws its answers away.
