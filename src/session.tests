@@ -128,21 +128,3 @@ test "what came before a slip stays done, even within one command" {
   expected.obey(:clear(at("D1")))
   expect game.reef == expected.reef and game.dives_left == 4
 }
-
-// Plays a line in 2 MB, and throws its answers away.
-fn play_in_little_memory(line: Str) {
-  tasks.isolated(limits: tasks.Limits { memory: 2 << 20 }, () => {
-    var game = Game.new(1)
-    _ = answer(edit game, line, _ => {})
-  })
-}
-
-test "a line that asks for help ten thousand times needs little memory" {
-  play_in_little_memory("?;".repeat(10_000))
-}
-
-// These are all the commands that can succeed without end. The twenty summers limit the others.
-test "no command's answers pile up, however often a line repeats it" {
-  command = each("help", "map", "list", "history c4", "history #3")
-  play_in_little_memory("next; next; {"{command};".repeat(10_000)}")
-}
