@@ -16,6 +16,14 @@ test "each line is answered before the next is read, and quit ends the game" wit
   })
 }
 
+test "blank lines get no answer, and the last line needs no newline" with scenarios {
+  with_game(() => {
+    opening = run_command("--seed 1").stdout
+    played = run_command("--seed 1", input: "\n ; ;;  \nclear D1")
+    expect played.stdout == "{opening}Cleared D1. 4 dives left.\n" and played.exit_code == 0
+  })
+}
+
 test "with no cloth up, only the forecasts have a line for shade, and q quits" with scenarios {
   with_game(() => {
     played = run_command("--seed 1", input: "next 3\nnext\nq\nnext\n")
@@ -46,6 +54,20 @@ test "--hot is named in the title, and makes a heatwave worse" with scenarios {
     expect ordinary.starts_with("BRINGING BACK THE REEF (seed 1)\n")
     expect hot.starts_with("BRINGING BACK THE REEF (seed 1, hot seas)\n")
     expect hot.contains("(a heatwave):\n  flat  14.8") and not ordinary.contains("14.8")
+  })
+}
+
+test "the largest seed is named in the title" with scenarios {
+  with_game(() => {
+    expect run_command("--seed 18446744073709551615 --hot").stdout.lines().first()
+      == "BRINGING BACK THE REEF (seed 18446744073709551615, hot seas)"
+  })
+}
+
+test "an unknown option is refused" with scenarios {
+  with_game(() => {
+    refused = run_command("--cold")
+    expect refused.stderr.contains("unknown option --cold") and refused.exit_code == 2
   })
 }
 

@@ -37,6 +37,18 @@ test "each refusal says why" {
     == "Fragments can't last a year in the tub. Plant or drop them first."
 }
 
+test "an empty tub refuses a drop, and stops a planting and the rest of its line" {
+  empty = "The tub is empty. Cut a fragment first."
+  var player = Player()
+  expect player.ask("drop") == empty
+  expect player.enter("cut C4; plant A1 B1; next") == [
+    "Cut 10 from C4, leaving 35. 4 dives left. In the tub: #7 (gold 10).",
+    "Planted at A1. 4 dives left.",
+    empty,
+  ]
+  expect player.game.summers_passed == 0
+}
+
 test "a sixth dive is refused" {
   var player = Player()
   player.carry_out("cut c4 1;".repeat(5))
@@ -50,6 +62,11 @@ test "each mistake says how to mend it" {
   expect answers_to("history me")
     == ["Name a colony by its place, such as C4, or its tag, such as #3."]
   expect answers_to("plant") == ["Type it like this: plant D2"]
+}
+
+test "a cut's place is read before its size, and 100 is a size" {
+  expect answers_to("cut K9 0") == ["A place is a column and a row of the map, from A1 to J6."]
+  expect answers_to("cut C4 100") == ["C4 is only size 45, and a cut has to leave some of it."]
 }
 
 test "a command that takes no more words says its full name if it gets some, and does nothing" {

@@ -6,6 +6,17 @@ expect_text() {
   grep -qF -- "$1" out || { echo "expected '$1', but the output ends: $(tail out)"; exit 1; }
 }
 
+# Plays seed 1. The exit code goes in a file, so that it outlasts a pipeline.
+play_to_exit() {
+  code=0
+  "$PROGRAM" --seed 1 || code=$?
+  echo "$code" > code
+}
+
+expect_exit_code() {
+  [ "$(cat code)" = "$1" ] || { echo "expected exit code $1 for $2, but got $(cat code)"; exit 1; }
+}
+
 # A whole game, and then a look at the logbook.
 { echo 'cut C4 15; plant A6'; yes next | head -n 20; echo 'history #7'; } | "$PROGRAM" --seed 1 > out
 expect_text 'Cut 15 from C4, leaving 30.'
@@ -41,10 +52,16 @@ expect_text 'G80-'
 expect_text 'Cleared D1. 4 dives left.'
 
 # Input that can't be read, such as a folder, exits with 2.
-code=0
-"$PROGRAM" --seed 1 < . > /dev/null 2> out || code=$?
-[ "$code" = 2 ] || { echo "expected exit code 2 for unreadable input, but got $code"; exit 1; }
+play_to_exit < . > /dev/null 2> out
+expect_exit_code 2 'unreadable input'
 expect_text 'standard input'
+
+# Output that can't be written exits with 101, or with 141 if it's a closed pipe.
+play_to_exit < /dev/null > /dev/full 2> out
+expect_exit_code 101 'a full device'
+
+yes map | head -n 100000 | play_to_exit | head -n 1 > out
+expect_exit_code 141 'a closed pipe'
 
 "$PROGRAM" --help > out
 expect_text --seed

@@ -32,6 +32,18 @@ test "hot seas give three cloths, which are named in the order that they were ri
   ]
 }
 
+test "a cloth can be centered on sand, and a place with no cloth stops the rest of an unshade" {
+  var player = Player(sea: :hot)
+  expect player.enter("shade E1 B2 H5; unshade E1 C3 B2; next") == [
+    "Shaded E1. 4 dives left. Cloths up: E1.",
+    "Shaded B2. 3 dives left. Cloths up: E1, B2.",
+    "Shaded H5. 2 dives left. Cloths up: E1, B2, H5.",
+    "Took in the cloth at E1. 2 dives left. Cloths up: B2, H5.",
+    "No cloth is centered on C3.",
+  ]
+  expect player.game.cloths == [at("B2"), at("H5")] and player.game.summers_passed == 0
+}
+
 test "a finished game or no dives is refused before a cloth is, but taking one in needs no dive" {
   var player = Player()
   player.carry_out("shade A1; clear B4 D4 C5 D1")

@@ -2,7 +2,7 @@
 import random
 import ../places { Place, patch_count }
 import ./players { Player, answers_to }
-import ./reading { cells_at }
+import ./reading { cells_at, history_rows }
 
 test "a split is in the histories as ordinary cuts" {
   expect answers_to("split C4 3; history C4; history #8").join("\n") == """
@@ -25,6 +25,20 @@ test "a split makes two pieces unless it's told, and its fragment waits behind t
     == "Split H2 into 2 pieces, leaving 10. 3 dives left. In the tub: #7 (rust 4), #8 (tan 10)."
   player.carry_out("plant A1 E3")
   expect cells_at(player.ask("next"), ["A1", "H2", "E3"]) == ["R7+", "T13+", "T15+"]
+}
+
+test "a fragment can be split as soon as it's planted" {
+  var player = Player()
+  player.carry_out("cut C4 20; plant A1")
+  expect player.ask("split A1 3")
+    == "Split A1 into 3 pieces, leaving 8. 2 dives left. In the tub: #8 (gold 6), #9 (gold 6)."
+  expect history_rows(player.ask("history A1")).map(row => (row.summer, row.size, row.notes)) == [
+    (1, 20, "cut from #3"),
+    (1, none, "planted at A1"),
+    (1, 14, "6 cut off as #8"),
+    (1, 8, "6 cut off as #9"),
+  ]
+  expect history_rows(player.ask("history #8")).first()?.notes == "cut from #7"
 }
 
 test "the piece that stays keeps the remainder of an uneven split" {
