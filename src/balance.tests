@@ -1,98 +1,98 @@
 // Whole games by scripted teams. They show what these teams reach on these seeds, and set no limit
 // on what a better team could.
 import ./algae { Kind }
-import ./games { Game }
+import ./games { Game, goal_cover }
 import ./places { Place, Zone }
 import ./weather { Sea }
 
-type Team = idle | only_gold | only_tan | only_rust | any_kind | own_zone | matching
+// Which colonies a team will cut. Of those, it takes the largest.
+type Parents = only_gold | only_tan | only_rust | any_kind | own_zone | matching
 
 // Whether a team will cut a colony of this kind for a site in this zone.
-table wants(team: Team, zone: Zone, kind: Kind) -> Bool {
-  :only_gold | _      | :gold => true
-  :only_tan  | _      | :tan  => true
-  :only_rust | _      | :rust => true
-  :any_kind  | _      | _     => true
-  :own_zone  | _      | _     => true
-  :matching  | :flat  | :rust => true
-  :matching  | :crest | :tan  => true
-  :matching  | :slope | :gold => true
-  _          | _      | _     => false
+table wants(parents: Parents, zone: Zone, kind: Kind, grows_in_that_zone: Bool) -> Bool {
+  :only_gold | _      | :gold | _    => true
+  :only_tan  | _      | :tan  | _    => true
+  :only_rust | _      | :rust | _    => true
+  :any_kind  | _      | _     | _    => true
+  :own_zone  | _      | _     | true => true
+  :matching  | :flat  | :rust | _    => true
+  :matching  | :crest | :tan  | _    => true
+  :matching  | :slope | :gold | _    => true
+  _          | _      | _     | _    => false
 }
 
-fn largest_parent(game: Game, team: Team, site: Place, min_size: Int) -> Place? {
-  parents = places.all().filter(place => {
-    game.reef.at(place) is :coral(colony)
-      and colony.size >= min_size
-      and wants(team, site.zone(), colony.tissue.mix.dominant())
-      and (team is not :own_zone or place.zone() == site.zone())
-  })
-
-  parents.max_by(place => game.reef.at(place).coral_size())
+// How a team dives. It clears before it plants if a patch of seaweed touches `clears_at` colonies,
+// and it cuts no parent that's smaller than `min_parent`.
+table Team        | clears_at: Int | min_parent: Int {
+  simple          | 1              | 18
+  careful_halving | 2              | 4
+  careful_tiny    | 2              | 4
 }
+
+fn Team.fragment_size(self, parent_size: Int) -> Int {
+  match self {
+    :simple => 10
+    :careful_halving => parent_size / 2
+    :careful_tiny => 3
+  }
+}
+
+// Where a team would plant, best first. A simple team takes any bare rock in the map's order, and a
+// careful one only the patch with the least seaweed beside it.
+fn Team.sites(self, game: Game) -> List<Place> {
+  rock = places.all().filter(place => game.reef.at(place) is :rock)
+  if self is :simple { return rock }
+  clearest = rock.min_by(place => seaweed_sides(game, place)) else return []
+  [clearest]
+}
+
+// All that decides a game but its seed. A team that shades rigs its cloths before each heatwave.
+data Setup { team: Team, parents: Parents, sea: Sea = :ordinary, shades: Bool = false }
+
+data Seeds { first: Int, last: Int }
 
 fn coral_sides(game: Game, place: Place) -> Int {
   place.neighbors().count(neighbor => game.reef.at(neighbor) is :coral(_))
-}
-
-// Clears seaweed that touches coral, or else plants, or else clears any. Returns false if idle.
-fn dive(edit game: Game, team: Team) -> Bool {
-  seaweed = places.all().filter(place => game.reef.at(place) is :seaweed)
-  worst = seaweed.max_by(place => coral_sides(game, place))
-  if not (worst is some(weed) and coral_sides(game, weed) > 0) {
-    for place in places.all() {
-      if game.reef.at(place) is not :rock { continue }
-      parent = largest_parent(game, team, place, min_size: 18) else continue
-      game.obey(:cut(parent, 10))
-      game.obey(:plant(place))
-      return true
-    }
-  }
-
-  game.obey(:clear(worst else return false))
-  true
-}
-
-fn final_cover(team: Team, seed: u64) -> Int {
-  var game = Game.new(seed)
-  while not game.is_over() {
-    while team is not :idle and game.dives_left > 0 and dive(edit game, team) {}
-    game.obey(:next)
-  }
-
-  game.reef.cover()
-}
-
-fn covers(team: Team) -> List<Int> { List.filled_by(20, seed => final_cover(team, u64(seed))) }
-
-test "a reef that's left alone stays ruined" { expect covers(:idle).all(cover => cover < 15) }
-
-test "a simple team can win by matching algae to depth, and falls short with gold or rust" {
-  matching = covers(:matching)
-  one_kind = covers(each(:only_gold, :only_rust))
-  expect matching.count(cover => cover >= games.goal_cover) >= 5
-  expect one_kind.all(cover => cover < games.goal_cover)
-  expect matching.sum() > one_kind.sum() * 5 / 4
 }
 
 fn seaweed_sides(game: Game, place: Place) -> Int {
   place.neighbors().count(neighbor => game.reef.at(neighbor) is :seaweed)
 }
 
-// A careful team plants away from seaweed, and clears first only where seaweed touches two
-// colonies. `fragment_size` is given the parent's size. Returns false if idle.
-fn careful_dive(edit game: Game, team: Team, fragment_size: fn(Int) -> Int) -> Bool {
-  seaweed = places.all().filter(place => game.reef.at(place) is :seaweed)
-  worst = seaweed.max_by(place => coral_sides(game, place))
-  rock = places.all().filter(place => game.reef.at(place) is :rock)
-  if not (worst is some(weed) and coral_sides(game, weed) >= 2)
-      and rock.min_by(place => seaweed_sides(game, place)) is some(site)
-      and largest_parent(game, team, site, min_size: 4) is some(parent) {
-    game.obey(:cut(parent, fragment_size(game.reef.at(parent).coral_size())))
+fn largest_parent(game: Game, setup: Setup, site: Place) -> Place? {
+  candidates = places.all().filter(place => {
+    game.reef.at(place) is :coral(colony)
+      and colony.size >= setup.team.min_parent
+      and wants(
+        setup.parents,
+        site.zone(),
+        colony.tissue.mix.dominant(),
+        place.zone() == site.zone(),
+      )
+  })
+
+  candidates.max_by(place => game.reef.at(place).coral_size())
+}
+
+// Cuts a fragment for the first site that has a parent, and plants it. Returns false if none has.
+fn plant_fragment(edit game: Game, setup: Setup) -> Bool {
+  for site in setup.team.sites(game) {
+    parent = largest_parent(game, setup, site) else continue
+    game.obey(:cut(parent, setup.team.fragment_size(game.reef.at(parent).coral_size())))
     game.obey(:plant(site))
     return true
   }
 
+  false
+}
+
+// Clears seaweed that crowds coral, or else plants, or else clears any. Returns false if there's
+// nothing to do.
+fn dive(edit game: Game, setup: Setup) -> Bool {
+  seaweed = places.all().filter(place => game.reef.at(place) is :seaweed)
+  worst = seaweed.max_by(place => coral_sides(game, place))
+  is_crowded = worst is some(weed) and coral_sides(game, weed) >= setup.team.clears_at
+  if not is_crowded and plant_fragment(edit game, setup) { return true }
   game.obey(:clear(worst else return false))
   true
 }
@@ -113,95 +113,88 @@ fn rig_cloths(edit game: Game) {
   }
 }
 
-// The sea that a careful team plays in, and whether it rigs its cloths before each heatwave.
-data Setup { sea: Sea = :ordinary, shades: Bool = false }
-
-fn careful_cover(seed: u64, team: Team, fragment_size: fn(Int) -> Int, setup: Setup) -> Int {
-  var game = Game.new(seed, setup.sea)
+fn final_cover(setup: Setup, seed: Int) -> Int {
+  var game = Game.new(u64(seed), setup.sea)
   while game.forecast() is some(coming) {
     if setup.shades and coming.is_called_heatwave { rig_cloths(edit game) }
-    while game.dives_left > 0 and careful_dive(edit game, team, fragment_size) {}
+    while game.dives_left > 0 and dive(edit game, setup) {}
     game.obey(:next)
   }
 
   game.reef.cover()
 }
 
-// How many of the forty games from this seed on a careful team wins.
-fn careful_wins(
-  team: Team,
-  fragment_size: fn(Int) -> Int,
-  first_seed: u64 = 0,
-  setup: Setup = Setup {},
-) -> Int {
-  reached =
-    List.filled_by(40, game => careful_cover(first_seed + u64(game), team, fragment_size, setup))
-  reached.count(cover => cover >= games.goal_cover)
+fn covers(setup: Setup, seeds: Seeds) -> List<Int> {
+  List.filled_by(seeds.last - seeds.first + 1, index => final_cover(setup, seeds.first + index))
 }
 
-fn half(size: Int) -> Int { size / 2 }
-
-// README.md reports the counts in these five tests.
-test "a careful team's wins on the seeds 0 to 39" {
-  expect careful_wins(:only_gold, half) == 0
-  expect careful_wins(:only_tan, half) == 12
-  expect careful_wins(:only_rust, half) == 1
-  expect careful_wins(:any_kind, half) == 1
-  expect careful_wins(:matching, half) == 38
+fn wins(setup: Setup, seeds: Seeds) -> Int {
+  covers(setup, seeds).count(cover => cover >= goal_cover)
 }
 
-// Coral that thrives in a zone has the algae for it, so this is a fair way to win.
+test "a reef that's left alone stays ruined" {
+  seed = each(0..=19)
+  var game = Game.new(u64(seed))
+  while not game.is_over() { game.obey(:next) }
+  expect game.reef.cover() < 15
+}
+
+test "a simple team can win by matching algae to depth, and falls short with gold or rust" {
+  seeds = Seeds { first: 0, last: 19 }
+  matching = Setup { team: :simple, parents: :matching }
+  one_kind = Setup { team: :simple, parents: each(:only_gold, :only_rust) }
+  expect wins(matching, seeds) >= 5 and wins(one_kind, seeds) == 0
+  expect covers(matching, seeds).sum() > covers(one_kind, seeds).sum() * 5 / 4
+}
+
+const table_seeds = Seeds { first: 0, last: 39 }
+
+// A row of README.md's table: the wins in ordinary seas and then in hot, without shade and with it.
+fn table_row(parents: Parents) -> List<Int> {
+  Sea.all.flat_map(sea => [false, true].map(shades => {
+    wins(Setup { team: :careful_halving, parents, sea, shades }, table_seeds)
+  }))
+}
+
+test table_row {
+  :matching  => [38, 38, 6, 21]
+  :only_tan  => [12, 10, 0, 0]
+  :only_rust => [1, 1, 0, 0]
+  :any_kind  => [1, 2, 0, 2]
+  :only_gold => [0, 0, 0, 0]
+}
+
+// Coral that thrives in a zone has the algae for it, so this is a fair way to win. README.md gives
+// this figure too.
 test "cutting within the site's own zone wins nearly as often as matching" {
-  expect careful_wins(:own_zone, half) == 37
-}
-
-fn wins_in(setup: Setup, team: Team) -> Int { careful_wins(team, half, setup: setup) }
-
-test "a careful team's wins in hot seas, if it never shades" {
-  hot = Setup { sea: :hot }
-  expect wins_in(hot, :only_gold) == 0
-  expect wins_in(hot, :only_tan) == 0
-  expect wins_in(hot, :only_rust) == 0
-  expect wins_in(hot, :any_kind) == 0
-  expect wins_in(hot, :matching) == 6
-}
-
-test "a careful team's wins in hot seas, if it shades before each heatwave" {
-  hot = Setup { sea: :hot, shades: true }
-  expect wins_in(hot, :only_gold) == 0
-  expect wins_in(hot, :only_tan) == 0
-  expect wins_in(hot, :only_rust) == 0
-  expect wins_in(hot, :any_kind) == 2
-  expect wins_in(hot, :matching) == 21
-}
-
-test "a careful team's wins in ordinary seas, if it shades before each heatwave" {
-  ordinary = Setup { shades: true }
-  expect wins_in(ordinary, :only_gold) == 0
-  expect wins_in(ordinary, :only_tan) == 10
-  expect wins_in(ordinary, :only_rust) == 1
-  expect wins_in(ordinary, :any_kind) == 2
-  expect wins_in(ordinary, :matching) == 38
+  expect wins(Setup { team: :careful_halving, parents: :own_zone }, table_seeds) == 37
 }
 
 test "a careful team's wins with tiny fragments of rust" {
-  expect careful_wins(:only_rust, _ => 3) == 0
+  expect wins(Setup { team: :careful_tiny, parents: :only_rust }, table_seeds) == 0
+}
+
+// Matching has to win over twice as often as each of the table's other rows.
+fn expect_matching_to_lead(team: Team, seeds: Seeds, sea: Sea = :ordinary, shades: Bool = false) {
+  matching = wins(Setup { team, parents: :matching, sea, shades }, seeds)
+  for rival in [Parents.only_gold, :only_tan, :only_rust, :any_kind] {
+    expect matching > 2 * wins(Setup { team, parents: rival, sea, shades }, seeds)
+  }
 }
 
 // NOTES.md's rule on balance covers just the teams and seas in these two tests. README.md gives
 // their seeds.
 test "matching algae to depth wins over twice as often as any one kind, or not looking" {
-  rival = each(Team.only_gold, Team.only_tan, Team.only_rust, Team.any_kind)
-  expect careful_wins(:matching, half, 40) > 2 * careful_wins(rival, half, 40)
-  expect careful_wins(:matching, _ => 3, 80) > 2 * careful_wins(rival, _ => 3, 80)
-  expect covers(:matching).count(cover => cover >= games.goal_cover)
-    > 2 * covers(rival).count(cover => cover >= games.goal_cover)
+  (team, seeds) = each(
+    (Team.careful_halving, Seeds { first: 40, last: 79 }),
+    (Team.careful_tiny, Seeds { first: 80, last: 119 }),
+    (Team.simple, Seeds { first: 0, last: 19 }),
+  )
+
+  expect_matching_to_lead(team, seeds)
 }
 
 test "matching wins over twice as often on other seeds, with shade and in hot seas too" {
-  setup = each(Setup { shades: true }, Setup { sea: :hot }, Setup { sea: :hot, shades: true })
-  matching = careful_wins(:matching, half, 40, setup)
-  for rival in [Team.only_gold, Team.only_tan, Team.only_rust, Team.any_kind] {
-    expect matching > 2 * careful_wins(rival, half, 40, setup)
-  }
+  (sea, shades) = each((Sea.ordinary, true), (Sea.hot, false), (Sea.hot, true))
+  expect_matching_to_lead(:careful_halving, Seeds { first: 40, last: 79 }, sea, shades)
 }
