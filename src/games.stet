@@ -147,7 +147,7 @@ pub fn Game.obey(edit self, order: Order) {
   spec coming = old @summers_passed + 1
   claim if succeeds {
     match order {
-      :cut(place, size) => reefs.was_cut(old @reef, @reef, place, size, coming)
+      :cut(place, size) => reefs.was_cut(old @reef, @reef, place, size, coming, count: 1)
       :split(place, pieces) => reefs.was_split(old @reef, @reef, place, pieces, coming)
       :plant(place) => reefs.was_planted(old @reef, @reef, place, coming)
       :clear(place) => reefs.was_cleared(old @reef, @reef, place)

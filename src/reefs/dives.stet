@@ -17,49 +17,16 @@ pub type Refusal =
   | no_seaweed(Place)
   | empty_tub
 
-// The tub has gained a fragment of this size with its parent's algae, and the parent has lost just
-// that much. Both histories say so.
-pub spec fn was_cut(before: Reef, after: Reef, place: Place, size: CoralSize, summer: Int) -> Bool {
-  before.at(place) is :coral(parent)
-    and after.at(place) is :coral(rest)
-    and after.tub.last() is some(fragment)
-    and after.tub == before.tub + [fragment]
-    and fragment.size == size
-    and rest.size == parent.size - fragment.size
-    and fragment.tissue == parent.tissue
-    and rest.tissue == parent.tissue
-    and fragment.tag == before.last_tag + 1
-    and rest.records(parent, summer, :gave(fragment.tag, size, rest.size))
-    and fragment.history
-      == [Entry { summer, event: :cut_from(parent.tag, size, parent.tissue.mix) }]
-    and same_elsewhere(before, after, place)
-}
-
-// Cuts a fragment off the colony at a place, and puts it in the tub.
-pub fn Reef.cut(edit self, place: Place, size: CoralSize, summer: Int) {
-  claim succeeds == ((old self).at(place) is :coral(parent) and size < parent.size)
-  claim if succeeds { was_cut(old self, self, place, size, summer) } else { self == old self }
-  claim @total_coral() == (old self).total_coral()
-
-  if edit @patches[place.index()] is :coral(parent) {
-    if size >= parent.size { fail Refusal.too_small(place, parent.size) }
-    @last_tag += 1
-    @tub.push(parent.cut(size, @last_tag, summer))
-  } else {
-    fail Refusal.no_coral(place)
-  }
-}
-
-// The tub has gained this many fragments of one size, behind those that it had. Each has its
+// The tub has gained `count` fragments of this size, behind those that it had. Each has its
 // parent's algae and the next tag, and the parent has lost just what they hold. The histories show
 // each as an ordinary cut.
-pub spec fn were_cut(
+pub spec fn was_cut(
   before: Reef,
   after: Reef,
   place: Place,
-  count: Int,
   size: Int,
   summer: Int,
+  count: Int,
 ) -> Bool {
   before.at(place) is :coral(parent)
     and after.at(place) is :coral(rest)
@@ -88,6 +55,26 @@ pub spec fn were_cut(
     }
 }
 
+// Cuts a fragment off the colony at a place, and puts it in the tub.
+pub fn Reef.cut(edit self, place: Place, size: CoralSize, summer: Int) {
+  claim succeeds == ((old self).at(place) is :coral(parent) and size < parent.size)
+  claim if succeeds {
+    was_cut(old self, self, place, size, summer, count: 1)
+  } else {
+    self == old self
+  }
+
+  claim @total_coral() == (old self).total_coral()
+
+  if edit @patches[place.index()] is :coral(parent) {
+    if size >= parent.size { fail Refusal.too_small(place, parent.size) }
+    @last_tag += 1
+    @tub.push(parent.cut(size, @last_tag, summer))
+  } else {
+    fail Refusal.no_coral(place)
+  }
+}
+
 pub spec fn was_split(
   before: Reef,
   after: Reef,
@@ -96,7 +83,7 @@ pub spec fn was_split(
   summer: Int,
 ) -> Bool {
   before.at(place) is :coral(parent)
-    and were_cut(before, after, place, pieces - 1, parent.size / pieces, summer)
+    and was_cut(before, after, place, parent.size / pieces, summer, count: pieces - 1)
 }
 
 // Splits the colony at a place into equal pieces, and puts all but one in the tub. The one that
@@ -112,7 +99,7 @@ pub fn Reef.split(edit self, place: Place, pieces: Pieces, summer: Int) {
 
   fragment_size = size / pieces
   for done in 0..pieces - 1 {
-    invariant were_cut(old self, self, place, done, fragment_size, summer)
+    invariant was_cut(old self, self, place, fragment_size, summer, count: done)
 
     @cut(place, fragment_size, summer)
   }
