@@ -5,13 +5,13 @@ import ./commands { usual_fragment_size, usual_pieces }
 import ./games { dives_per_summer, goal_cover }
 import ./places { shade_cooling }
 import ./reefs { max_pieces, min_pieces }
-import ./reports { heat_text }
+import ./tenths
 import ./weather { Sea, forecast_error, forecast_heat_error, last_summer }
 
 fn kinds() -> Text {
   lines = Kind.all.map(kind => {
     food = "{kind.food}".pad_start(3)
-    "  {kind.name.pad_end(4)}  feeds {food}, bears heat up to {heat_text(kind.tolerance)}"
+    "  {kind.name.pad_end(4)}  feeds {food}, bears heat up to {tenths.text(kind.tolerance)}"
   })
 
   lines.join("\n")
@@ -35,11 +35,10 @@ pub fn welcome(seed: u64, sea: Sea) -> Text {
 }
 
 pub fn instructions() -> Text {
-  // These are all in tenths.
-  peak_error = heat_text(forecast_error)
-  heat_error = heat_text(forecast_heat_error)
-  cooling = heat_text(shade_cooling)
-  surge = heat_text(Sea.hot.surge)
+  peak_error = tenths.text(forecast_error)
+  heat_error = tenths.text(forecast_heat_error)
+  cooling = tenths.text(shade_cooling)
+  surge = tenths.text(Sea.hot.surge)
   """
     cut C4 [SIZE]    Cut a fragment, of size {usual_fragment_size} unless you say, into the tub. 1 dive.
     split C4 [N]     Split a colony into {min_pieces} to {max_pieces} equal pieces, {usual_pieces} unless you say. One

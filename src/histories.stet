@@ -4,7 +4,7 @@ import ./algae { Kind, Mix, capacity }
 import ./colonies { Colony, Entry, Survey, seaweed_toll }
 import ./places { Place }
 import ./reefs { Reef }
-import ./reports { heat_text }
+import ./tenths
 
 const bar_width = 10
 const algae_per_letter = capacity / bar_width
@@ -65,9 +65,9 @@ fn entry_row(entry: Entry) -> List<Text> {
     :planted(place) => row(summer, "planted at {place}")
     :dropped => row(summer, "dropped overboard")
     :surveyed(seen) if seen.size == 0 =>
-      row(summer, survey_notes(seen), 0, heat: heat_text(seen.peak_heat))
+      row(summer, survey_notes(seen), 0, heat: tenths.text(seen.peak_heat))
     :surveyed(seen) =>
-      row(summer, survey_notes(seen), seen.size, seen.mix, heat_text(seen.peak_heat))
+      row(summer, survey_notes(seen), seen.size, seen.mix, tenths.text(seen.peak_heat))
   }
 }
 

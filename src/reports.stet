@@ -4,15 +4,14 @@ import ./games { Game, goal_cover }
 import ./maps
 import ./places { Exposure, Place, Zone }
 import ./reefs { Reef }
+import ./tenths
 import ./weather { Summer, cool_weeks, last_summer }
-
-pub fn heat_text(heat: Heat) -> Text { "{heat / 10}.{heat % 10}" }
 
 // A zone's heat, and the algae that can't bear it.
 fn heat_line(zone: Zone, heat: Heat) -> Text {
   hurt = Kind.all.filter(kind => heat > kind.tolerance).map(kind => kind.name)
   warning = if hurt.is_empty() { "" } else { "  too hot for {hurt.join(", ")}" }
-  "  {zone.name.pad_end(5)} {heat_text(heat).pad_start(4)}{warning}"
+  "  {zone.name.pad_end(5)} {tenths.text(heat).pad_start(4)}{warning}"
 }
 
 fn heat_by_zone(summer: Summer) -> Text {
@@ -21,7 +20,8 @@ fn heat_by_zone(summer: Summer) -> Text {
 
 fn heat_under_shade(summer: Summer) -> Text {
   heats = Zone.all.map(zone => {
-    "{zone.name} {heat_text(algae.most_heat(summer.water(Exposure { zone, is_shaded: true })))}"
+    heat = algae.most_heat(summer.water(Exposure { zone, is_shaded: true }))
+    "{zone.name} {tenths.text(heat)}"
   })
 
   "  under shade: {heats.join(", ")}"

@@ -2,7 +2,6 @@ import random
 import ./places
 import ./samples { at, mild, scorching, small_reef }
 
-expect heat_text(0) == "0.0" and heat_text(135) == "13.5"
 expect verdict(70).starts_with("The reef is back") and not verdict(69).contains("is back")
 
 test "each zone's heat names the algae that it drives out" {
@@ -80,7 +79,7 @@ test "the heat that's reported is the heat that each colony felt" (seed: u64) {
       :coral(colony) = game.reef.at(place) else continue
       felt = colony.last_survey() else panic("it wasn't surveyed")
       words = zone_lines[Int(place.zone())].words().list()
-      expect words[0] == place.zone().name and words[1] == heat_text(felt.peak_heat)
+      expect words[0] == place.zone().name and words[1] == tenths.text(felt.peak_heat)
     }
   }
 }
@@ -99,7 +98,7 @@ test "the heat that's reported under shade is the heat that each shaded colony f
       felt = colony.last_survey() else panic("it wasn't surveyed")
       expect felt.was_shaded == place.is_shaded_by([center])
       if felt.was_shaded {
-        expect line.contains(" {place.zone().name} {heat_text(felt.peak_heat)},")
+        expect line.contains(" {place.zone().name} {tenths.text(felt.peak_heat)},")
       }
     }
   }
