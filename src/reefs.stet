@@ -3,7 +3,7 @@
 part reefs/dives, reefs/years
 
 import random
-import ./algae { Mix }
+import ./algae { Condition, Mix }
 import ./colonies { Colony, CoralSize, Entry }
 import ./places { Exposure, Place, patch_count }
 import ./weather { Summer }
@@ -72,6 +72,13 @@ pub fn Reef.new(starts: [Start]) -> Reef {
 }
 
 pub fn Reef.at(self, place: Place) -> read Patch { @patches[place.index()] }
+
+// Where the colonies in this condition are, in the order of the list.
+pub fn Reef.places_in(self, condition: Condition) -> List<Place> {
+  places.all().filter(place => {
+    @at(place) is :coral(colony) and colony.tissue.mix.condition() == condition
+  })
+}
 
 pub fn Patch.coral_size(self) -> Int {
   if self is :coral(colony) { colony.size } else { 0 }

@@ -4,6 +4,7 @@ import ./games { Game, goal_cover }
 import ./maps
 import ./places { Exposure, Place, Zone }
 import ./reefs { Reef }
+import ./starvation
 import ./tenths
 import ./weather { Summer, cool_weeks, last_summer }
 
@@ -33,39 +34,9 @@ fn forecast(summer: Summer) -> Text {
   "{heading}\n{heat_by_zone(summer)}\n{heat_under_shade(summer)}"
 }
 
-// Where the colonies in this condition are, in the order of the list.
-fn places_in(reef: Reef, condition: Condition) -> List<Place> {
-  places.all().filter(place => {
-    reef.at(place) is :coral(colony) and colony.tissue.mix.condition() == condition
-  })
-}
-
 fn census(reef: Reef) -> Text {
-  counts = Condition.all.map(condition => "{places_in(reef, condition).size} {condition.name}")
+  counts = Condition.all.map(condition => "{reef.places_in(condition).size} {condition.name}")
   "Coral covers {reef.cover()}% of the rock (goal {goal_cover}%). Colonies: {counts.join(", ")}."
-}
-
-// Where the pale colonies are that will have a white week before next summer's warmth begins.
-fn places_turning_white(reef: Reef) -> List<Place> {
-  places_in(reef, :pale).filter(place => {
-    reef.at(place) is :coral(colony) and colony.tissue.bleaches_within(cool_weeks)
-  })
-}
-
-// Whatever the weather or shade, the warning names just the pale colonies that have a white week in
-// the forty before summer, and the year then counts each of them as starved.
-pub proof fn pale_warning_comes_true(reef: Reef, place: Place, summer: Summer, exposure: Exposure) {
-  spec water = summer.water(exposure)
-  spec is_named = places_turning_white(reef).has(place)
-  claim is_named
-    == (reef.at(place) is :coral(colony)
-      and colony.tissue.mix.condition() is :pale
-      and colony.tissue.has_white_week(water, 40))
-  claim if is_named {
-    reef.at(place) is :coral(colony) and colony.tissue.after_year(water).weeks_bleached > 0
-  }
-
-  if reef.at(place) is :coral(colony) { algae.cool_weeks_are_alike(colony.tissue, water, 40) }
 }
 
 // A whole line, or nothing if there's no place to name.
@@ -76,8 +47,10 @@ fn warning_line(warning: Str, named: [Place]) -> Text {
 }
 
 fn starvation_warnings(reef: Reef) -> Text {
-  warning_line("White coral may starve further next year", places_in(reef, :bleached))
-    + warning_line("Pale coral will turn white and starve next year", places_turning_white(reef))
+  white = reef.places_in(:bleached)
+  turning_white = starvation.places_turning_white(reef)
+  warning_line("White coral may starve further next year", white)
+    + warning_line("Pale coral will turn white and starve next year", turning_white)
 }
 
 pub fn boat(game: Game) -> Text {
