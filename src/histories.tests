@@ -54,8 +54,8 @@ test "a fragment's history runs from its cutting to its death" {
   expect of_tag(reef, 3) == of_place(reef, at("B1"))
   expect of_tag(reef, 1) is some(parent) and parent.ends_with("10 cut off as #3")
 
-  reef.pass_year(scorching, edit rng)
-  reef.pass_year(weather.Summer { ..mild, number: 2 }, edit rng)
+  reef.pass_year(scorching, edit rng, cloths: [])
+  reef.pass_year(weather.Summer { ..mild, number: 2 }, edit rng, cloths: [])
   expect of_tag(reef, 3) == """
     Colony #3, which died at B1
     Summer  Size  Heat  G%  T%  R%  Algae

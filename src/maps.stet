@@ -45,7 +45,7 @@ fn cell(patch: Patch) -> Text {
   }
 }
 
-pub fn draw(reef: Reef, cloths: [Place] = []) -> Text {
+pub fn draw(reef: Reef, cloths: [Place]) -> Text {
   var header = "   "
   for column in 0..columns {
     header.add(" {places.column_letter(column)}".pad_end(cell_width))

@@ -18,12 +18,12 @@ test "each zone's heat names the algae that it drives out" {
 
 test "bleaching is counted, and a death is news only in its own summer" {
   var reef = small_reef(), rng = random.new(1)
-  reef.pass_year(scorching, edit rng)
+  reef.pass_year(scorching, edit rng, cloths: [])
   expect census(reef).ends_with("Colonies: 1 healthy, 0 pale, 1 bleached.")
 
   reef.cut(at("D1"), 1, 2)
   reef.drop_fragment(2)
-  reef.pass_year(Summer { ..mild, number: 2 }, edit rng)
+  reef.pass_year(Summer { ..mild, number: 2 }, edit rng, cloths: [])
   expect deaths(reef, Summer { ..mild, number: 2 }) == ["#1 at A1"]
   expect deaths(reef, Summer { ..mild, number: 3 }).is_empty()
 }
@@ -35,7 +35,7 @@ test "every season has a map, and then a forecast or the verdict" {
     report = season(game)
     label = if number is 4 | 6 | 14 | 18 { ": a heatwave" } else { "" }
     expect report.starts_with("=== Summer {number}{label} ===")
-    expect report.contains(maps.draw(game.reef))
+    expect report.contains(maps.draw(game.reef, cloths: []))
     expect report.contains("forecast for summer {number + 1} of 20") == (number < 20)
     expect report.ends_with(if number < 20 { "5 dives left." } else { "where the reef was." })
   }

@@ -66,7 +66,7 @@ pub spec fn is_fair(summers: [Summer]) -> Bool {
 }
 
 // Both seas use the same dice, so a seed has the same weather in each but for the surge.
-pub fn draw_summers(edit rng: random.Rng, sea: Sea = :ordinary) -> List<Summer> {
+pub fn draw_summers(edit rng: random.Rng, sea: Sea) -> List<Summer> {
   claim is_fair(result)
 
   var summers = List<Summer>()

@@ -4,7 +4,7 @@ fn Summer.open_water(self, zone: Zone) -> Water { @water(Exposure { zone }) }
 
 test "twenty summers grow warmer, and forecasts are close" (seed: u64) {
   var rng = random.new(seed)
-  summers = draw_summers(edit rng)
+  summers = draw_summers(edit rng, :ordinary)
   expect summers.map(summer => summer.number) == List.filled_by(20, index => index + 1)
   expect summers.all(summer => (summer.forecast - summer.peak).abs() <= 3)
   expect summers[..5].sum(summer => summer.peak) < summers[15..].sum(summer => summer.peak)
@@ -35,7 +35,7 @@ test "shaded water peaks 0.8 degrees cooler than its zone's, and never below zer
 
 test "neither the first summer nor the last is a heatwave" (seed: u64) {
   var rng = random.new(seed)
-  summers = draw_summers(edit rng)
+  summers = draw_summers(edit rng, :ordinary)
   expect summers[1..5].any(summer => summer.peak >= summers[0].peak + 4)
   expect summers[15..19].any(summer => summer.peak >= summers[19].peak + 4)
 }
@@ -43,7 +43,7 @@ test "neither the first summer nor the last is a heatwave" (seed: u64) {
 test "over many games, the weather takes every value that it may, and no other" {
   var rng = random.new(1), heatwaves = Set<Int>(), swings = Set<Int>(), errors = Set<Int>()
   for _ in 0..200 {
-    for summer in draw_summers(edit rng) {
+    for summer in draw_summers(edit rng, :ordinary) {
       swing = summer.peak - (6 + summer.number * 2 / 5)
       if swing > 2 { heatwaves.add(summer.number) }
       swings.add(swing)

@@ -34,7 +34,7 @@ test "a split of any size loses no coral, or else is refused and changes nothing
 
 test "each piece of a stressed colony has its algae and recent heat, and a tag of its own" {
   var reef = small_reef(), rng = random.new(1)
-  reef.pass_year(scorching, edit rng)
+  reef.pass_year(scorching, edit rng, cloths: [])
   :coral(parent) = copy reef.at(at("D1")) else panic("the rust colony died")
   expect parent.tissue.heat > 0 and parent.tissue.mix != rusty
 

@@ -118,7 +118,7 @@ fn Reef.pass_year_at(
 }
 
 // Takes the reef through the year that ends with this summer, under cloths with these centers.
-pub fn Reef.pass_year(edit self, summer: Summer, edit rng: random.Rng, cloths: [Place] = []) {
+pub fn Reef.pass_year(edit self, summer: Summer, edit rng: random.Rng, cloths: [Place]) {
   claim every place: Place {
     year_passed_at(old self, self, place, summer, cloths, roll_dice(old rng))
   }

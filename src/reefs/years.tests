@@ -2,9 +2,9 @@ import ../samples { at, mild, scorching, small_reef }
 
 test "a heatwave kills the gold colony and spares the rust one, and seaweed takes the dead" {
   var reef = small_reef(), rng = random.new(1)
-  reef.pass_year(scorching, edit rng)
+  reef.pass_year(scorching, edit rng, cloths: [])
   expect reef.at(at("A1")) is :coral(gold) and gold.tissue.mix.condition() == :bleached
-  reef.pass_year(mild, edit rng)
+  reef.pass_year(mild, edit rng, cloths: [])
   expect reef.at(at("A1")) is :seaweed
   expect reef.at(at("D1")) is :coral(rust) and rust.tissue.mix.condition() == :healthy
   expect reef.losses is [loss] and loss.colony.tag == 1 and loss.place == at("A1")
@@ -14,7 +14,7 @@ test "seaweed mostly spreads from seaweed, and never onto sand or a living colon
   var rng = random.new(1), beside = 0, apart = 0
   for _ in 0..1000 {
     var reef = small_reef()
-    reef.pass_year(mild, edit rng)
+    reef.pass_year(mild, edit rng, cloths: [])
     if reef.at(at("B1")) is :seaweed { beside += 1 }
     if reef.at(at("E1")) is :seaweed { apart += 1 }
     expect reef.at(at("C2")) is :sand
@@ -29,7 +29,7 @@ test "a colony lives on at the smallest size" {
   (size, growth) = each((2, 2), (3, 2))
   reef.cut(at("D1"), size, 1)
   reef.plant(at("B1"), 1)
-  reef.pass_year(mild, edit rng)
+  reef.pass_year(mild, edit rng, cloths: [])
 
   // It loses 3 to the seaweed at C1.
   expect reef.at(at("B1")).coral_size() == size + growth - 3 and reef.losses.is_empty()
