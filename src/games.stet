@@ -225,8 +225,11 @@ fn Game.pass_summer(edit self, summer: Summer) {
   @dives_left = dives_per_summer
 }
 
-// Passes the same year with the cloths that are up and with none. Only shaded coral can tell: every
-// other patch ends the year the same, down to its history and where the seaweed spreads.
+// Nothing calls this. It's here for its claim, which proves that shade touches only shaded coral.
+// It can't be a `proof fn`, since it has to edit two games in order to compare them.
+//
+// It passes the same year with the cloths that are up and with none. Every patch but shaded coral
+// ends the year the same, down to its history and where the seaweed spreads.
 pub fn shade_changes_nothing_else(game: Game, place: Place) -> Bool {
   require not game.is_over() and game.reef.tub.is_empty()
   require not place.is_shaded_by(game.cloths) or game.reef.at(place) is not :coral(_)
