@@ -10,6 +10,13 @@ pub type CoralSize = Int where 1 <= it <= full_size
 // The food that a colony needs just to stay the same size.
 const upkeep = 20
 
+// A colony grows as if it were this much larger, so that a small one gets going.
+const head_start = 25
+
+// The food beyond its upkeep on which a colony would gain its whole size, and its head start, in a
+// year of 100% light.
+const food_to_double = 250
+
 // What a colony loses in a year to each patch of seaweed beside it.
 pub const seaweed_toll = 3
 
@@ -79,7 +86,8 @@ pub fn size_after(size: CoralSize, year: Outcome, exposure: Exposure, seaweed_si
   // No colony outgrows its losses, however large and well fed it is.
   claim 0 <= result <= max(100 - 10 * year.weeks_bleached - 3 * seaweed_sides, 0)
 
-  growth = (year.food - upkeep) * exposure.light() * (size + 25) / 25_000
+  spare_food = year.food - upkeep
+  growth = spare_food * exposure.light() * (size + head_start) / (100 * food_to_double)
 
   // Growth stops at the patch's edge before the losses, so that a full colony suffers them too.
   grown = min(size + growth, full_size)

@@ -20,6 +20,18 @@ pub table Sea | surge: Int | cloths: Int {
   hot         | 4          | 3
 }
 
+// The warming trend, in tenths of a degree. The usual peak starts from `starting_peak` in the year
+// before the game, and rises by `warming` in every `warming_years`.
+const starting_peak = 6
+const warming = 2
+const warming_years = 5
+
+// How far a summer's peak can be above what's usual for its year, in tenths of a degree.
+table Swing | least: Int | most: Int {
+  ordinary  | -3         | 2
+  heatwave  | 8          | 12
+}
+
 // How far a forecast can be from the real peak.
 pub const forecast_error = 3
 
@@ -40,7 +52,8 @@ const stretch = 5
 // The player gets one ordinary summer to learn from.
 const earliest_heatwave = 2
 
-// A heatwave is told by its heat: more than 0.2 degrees above the warming trend.
+// A heatwave is told by its heat: more than 0.2 degrees above the warming trend. This has its own
+// numbers, so that it checks the trend and the swings.
 pub spec fn Summer.is_heatwave(self) -> Bool { @peak > 6 + @number * 2 / 5 + 2 }
 
 spec fn Summer.is_well_forecast(self) -> Bool {
@@ -109,8 +122,10 @@ fn draw_summer(number: SummerNumber, has_heatwave: Bool, sea: Sea, edit rng: ran
   claim result.number == number and result.is_heatwave() == has_heatwave
   claim result.is_well_forecast()
 
-  usual = 6 + number * 2 / 5
-  peak = usual + if has_heatwave { rng.between(8, 12) + sea.surge } else { rng.between(-3, 2) }
+  usual = starting_peak + number * warming / warming_years
+  swing: Swing = if has_heatwave { :heatwave } else { :ordinary }
+  surge = if has_heatwave { sea.surge } else { 0 }
+  peak = usual + rng.between(swing.least, swing.most) + surge
   forecast = peak + rng.between(-forecast_error, forecast_error)
   Summer { number, peak, forecast, is_called_heatwave: has_heatwave }
 }
