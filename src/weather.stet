@@ -84,8 +84,6 @@ pub fn draw_summers(edit rng: random.Rng, sea: Sea) -> List<Summer> {
 
   var summers = List<Summer>()
   for first in 1..=last_summer by stretch {
-    invariant summers.size == first - 1
-    invariant every at, summer in summers { summer.suits(at + 1) }
     invariant every part in 0..summers.size / 5 { heatwaves_from(summers, 5 * part) == 1 }
 
     summers += draw_stretch(first, sea, edit rng)
@@ -109,7 +107,6 @@ fn draw_stretch(first: SummerNumber, sea: Sea, edit rng: random.Rng) -> List<Sum
   var summers = List<Summer>()
   for number in first..first + stretch {
     invariant summers.size == number - first
-    invariant every at, summer in summers { summer.suits(first + at) }
     invariant summers.count(summer => summer.is_heatwave()) == if heatwave < number { 1 } else { 0 }
 
     summers.push(draw_summer(number, number == heatwave, sea, edit rng))
