@@ -13,10 +13,31 @@ test "each order is confirmed" {
   ]
 }
 
-test "README.md's first turn is obeyed from start to end" {
+test "README.md's first turn is obeyed from start to end, and prints the maps that it shows" {
+  first_map = """
+        A      B      C      D      E      F      G      H      I      J
+    1   .      .      .     ~~~            .            ~~~     .      .     flat
+    2   .      .      .      .      .     R14*    .     T20*    .      .     flat
+    3  ~~~     .     ~~~     .      .      .      .      .     ~~~     .     crest
+    4  ~~~    ~~~    G45*   ~~~                  G25*           .     ~~~    crest
+    5   .      .     ~~~    G60*   ~~~    ~~~    ~~~            .     ~~~    slope
+    6   .                    .      .     G30*                  .      .     slope
+    """
+  second_map = """
+        A      B      C      D      E      F      G      H      I      J
+    1   .      .      .     ~~~            .            ~~~     .      .     flat
+    2   .      .      .      .      .     R18+    .     T13+   ~~~     .     flat
+    3  ~~~     .     ~~~     .     T15+    .      .     ~~~    ~~~    ~~~    crest
+    4  ~~~     .     G42++   .                   G34+          ~~~    ~~~    crest
+    5   .      .      .     G75++  ~~~    ~~~    ~~~            .     ~~~    slope
+    6   .                   G23+    .     G38+                  .      .     slope
+    """
+
   var player = Player()
-  answers = player.enter("list; cut C4 15; plant D6; cut H2; plant E3; clear B4 D4 C5; next")
-  expect answers.size == 9 and player.game.summers_passed == 1
+  expect player.ask("map").starts_with(first_map)
+  answers = player.enter("list; cut C4 15; plant D6; cut H2; plant E3; clear B4 D4 C5")
+  expect answers.size == 8
+  expect player.ask("next").contains(second_map)
   expect player.ask("history D6").starts_with("Colony #7, at D6 on the slope")
 }
 
