@@ -163,11 +163,11 @@ The compiler proves these rules for every game. They are about single orders, su
 - A game has twenty summers, with at most five dives before each. An order is obeyed exactly when the rules allow it. A refused order changes nothing, and nor does looking.
 - Cutting, splitting, planting and clearing change no other patch, and never make or lose coral. A split has the sizes and the cost that are given above.
 - No more cloths are ever up than the boat has. Each cools and dims just its own square of patches, for one year. Everything but shaded coral ends that year as it would have with no cloth up.
-- Each tag belongs to exactly one colony, living or lost. Every cut, planting, drop and year adds a true record to its history, and nothing is taken out.
+- Each tag belongs to exactly one colony, living or lost. Every cut, planting, drop and year adds a dated record to its history, and nothing is taken out. The sizes and algae in it are the real ones.
 
 ### Coral and weather
 
-- Algae that feed coral better bear less heat, and more food never leaves a colony smaller. A week that's too hot for a kind drives some of it out. In a pale or white coral, every kind that bears the week's heat multiplies.
+- Algae that feed coral better bear less heat. With all else equal, more food never leaves a colony smaller. A week that's too hot for a kind drives some of it out. In a pale or white coral, every kind that bears the week's heat multiplies.
 - From the size that a colony would have reached, each white week takes 10%, and each patch of seaweed beside it takes 3. Nothing else can kill it.
 - Heatwaves come as often as is said above, and a summer is marked as one just when it is one. A forecast's peak is within 0.3 degrees of the real one.
 - The pale colonies that are picked for the warning are just those that will turn white before summer. Each of them starves that year, whatever the weather or shade.
@@ -185,7 +185,7 @@ One thing is checked as the game starts, and isn't proved: it panics if a zone h
 - **Typing is only tested.** That includes that a line becomes the right orders, each once and in turn, and that a slip stops the rest of its line.
 - **All that's printed is only tested,** and so are the exit codes. That includes the map, the cover, the verdict, the reports, the word heatwave in a heading, the lines of warning, the printed histories and the reason for a refusal.
 - **Two promises about the year ahead are only tested.** One is that healthy coral never starves before summer. The other is that the heat which a forecast shows is within 1.6 degree-weeks of the real heat.
-- **The formulas are only tested,** beyond the rules above, since the proofs use them as they stand. They set each row's zone, its warmth and light, the weeks of a summer, how fast heat fades and algae die and multiply, and how a year's weeks add up. They also set how much a colony grows, and so that shade slows it.
+- **The formulas are only tested,** beyond the rules above, since the proofs use them as they stand. They set each row's zone, its warmth and light, the weeks of a summer, how fast heat fades and algae die and multiply, and how a year's weeks add up to its food, its white weeks and the heat in a history. They also set how much a colony grows, and so that shade slows it.
 - **How a game is dealt is only tested.** That includes the starting reef, the odds that seaweed spreads, the warming trend, how hot a heatwave is, what hot seas do to the weather, and that a seed repeats a game.
 
 ## Balance
