@@ -210,7 +210,3 @@ On the seeds 40 to 79, matching algae to depth also wins over twice as often as 
 That lead is promised only for those teams and seas, and only over the table's other rows. Other teams may gain little or nothing by matching, and better play can beat those figures.
 
 Cutting within a zone wins nearly as often as matching, since coral that thrives in a zone has the algae for it. On the seeds 0 to 39, in ordinary seas with no shade, the careful team that halves its parents wins 37 games by cutting the biggest colony in the site's own zone, whatever its algae, against 38 for matching.
-
-## What's checked at run time
-
-The game panics if a zone has no room for a starting colony. Each zone has 20 patches and gets two colonies, but no proof rules that panic out, nor one inside a library.
